@@ -1,6 +1,7 @@
 // Values that the tests share. September 2, 2024 is a Monday.
 import time { Date }
 import ./calendar { HalfDay, Span }
+import ./refusal { Refusal }
 
 pub fn date(text: Str) -> Date { Date.parse(text) else panic("a test's date is valid") }
 
@@ -12,3 +13,27 @@ pub fn sep(day: Int) -> Date {
 pub fn days(from: Int, to: Int) -> Span { Span { from: sep(from), to: sep(to) } }
 pub fn am(day: Int) -> HalfDay { HalfDay { date: sep(day), session: :am } }
 pub fn pm(day: Int) -> HalfDay { HalfDay { date: sep(day), session: :pm } }
+
+pub const households_csv = """
+  household,name,phone,address
+  H1,Rosa Diaz,555-0101,"12 Elm St
+  Springfield"
+  H2,Sam Okafor,555-0102,3 Oak Ave
+  H3,Lee Park,,9 Pine Rd
+  """
+
+// Ana and Ben are siblings. Dev joins on the 4th, changes class on the 9th and leaves on the 20th.
+pub const pupils_csv = """
+  pupil,name,household,class,from,to
+  ana,Ana Diaz,H1,1A,,
+  ben,Ben Diaz,H1,3B,,
+  cy,Cy Okafor,H2,1A,,
+  dev,Dev Park,H3,1A,2024-09-04,2024-09-08
+  dev,Dev Park,H3,3B,2024-09-09,2024-09-20
+  """
+
+// The reasons why `attempt` is refused, which are none if it succeeds.
+pub fn reasons(attempt: fn() fails Refusal) -> List<Text> {
+  attempt() catch refusal { return refusal.reasons }
+  []
+}
