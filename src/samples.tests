@@ -2,6 +2,7 @@
 import time { Date }
 import ./calendar { HalfDay, Span }
 import ./refusal { Refusal }
+import ./roster { Roster }
 
 pub fn date(text: Str) -> Date { Date.parse(text) else panic("a test's date is valid") }
 
@@ -36,4 +37,8 @@ pub const pupils_csv = """
 pub fn reasons(attempt: fn() fails Refusal) -> List<Text> {
   attempt() catch refusal { return refusal.reasons }
   []
+}
+
+pub fn sample_roster() -> Roster {
+  Roster.parse(households_csv, pupils_csv) catch _ { panic("the sample roster is valid") }
 }
