@@ -3,6 +3,7 @@ import time { Date }
 import ./calendar { HalfDay, Span }
 import ./refusal { Refusal }
 import ./roster { Roster }
+import ./school { School }
 
 pub fn date(text: Str) -> Date { Date.parse(text) else panic("a test's date is valid") }
 
@@ -41,4 +42,23 @@ pub fn reasons(attempt: fn() fails Refusal) -> List<Text> {
 
 pub fn sample_roster() -> Roster {
   Roster.parse(households_csv, pupils_csv) catch _ { panic("the sample roster is valid") }
+}
+
+pub const school_json = `
+  {
+    "name": "Maple Elementary", "phone": "555-0100", "morning_ends": "12:00", "window_days": 10,
+    "calendar": {
+      "year": {"from": "2024-09-02", "to": "2024-12-20"},
+      "closed": [{"from": "2024-09-13", "to": "2024-09-16"}]
+    },
+    "letters": [
+      {"title": "Reminder", "half_days": 2, "response_days": 3, "text": "Please send a note."},
+      {"title": "Warning", "half_days": 4, "response_days": 5, "text": "Please call us."},
+      {"title": "Final notice", "half_days": 6, "response_days": 2, "text": "Please come in."}
+    ]
+  }
+  `
+
+pub fn sample_school() -> School {
+  School.parse(school_json) catch _ { panic("the sample school is valid") }
 }
