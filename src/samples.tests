@@ -1,6 +1,7 @@
 // Values that the tests share. September 2, 2024 is a Monday.
 import time { Date }
 import ./calendar { HalfDay, Span }
+import ./office { Office }
 import ./refusal { Refusal }
 import ./roster { Roster }
 import ./school { School }
@@ -62,3 +63,11 @@ pub const school_json = `
 pub fn sample_school() -> School {
   School.parse(school_json) catch _ { panic("the sample school is valid") }
 }
+
+pub fn office_on(day: Int) -> Office {
+  Office { school: sample_school(), roster: sample_roster(), today: sep(day) }
+}
+
+pub const register_headings = "date,session,class,pupil,mark\n"
+pub const sign_in_headings = "date,pupil,time\n"
+pub const note_headings = "pupil,from,to,session,decision,reason\n"

@@ -20,11 +20,13 @@ pub fn Sheet.new(name: Str, text: Str) -> Sheet {
   Sheet { name, reader }
 }
 
+pub fn Sheet.has_column(self, heading: Str) -> Bool { @reader.names.has(heading) }
+
 // Hands each row to `accept`. It carries on past a row that's refused, and then fails with all of
 // them, so that a file can be put right in one go.
 pub fn Sheet.each_row<Row: csv.Csv + Owned>(take self, accept: fn(Row) fails Refusal) {
   for column in csv.column_names<Row>() {
-    if not @reader.names.has(column) { fail Refusal("{@name}: there's no \"{column}\" column") }
+    if not @has_column(column) { fail Refusal("{@name}: there's no \"{column}\" column") }
   }
 
   var reasons = List<Text>()

@@ -1,0 +1,100 @@
+import ./samples {
+  am, days, note_headings, office_on, pm, reasons, register_headings, sign_in_headings,
+}
+
+fn merged(files: [Text]) -> Attendance {
+  var attendance = Attendance()
+  for text in files { merge(edit attendance, office_on(10), "in.csv", text) }
+  attendance
+}
+
+fn expect_refused(headings: Str, row: Str, reason: Str) {
+  expect reasons(() => { _ = merged([headings + row]) }) == ["in.csv: line 2: {reason}"]
+}
+
+test "a register marks just the rows that are filled in, and a later one corrects it" {
+  first = register_headings + "2024-09-10,AM,1A,ana,Absent\n2024-09-10,am,1A,cy,\n"
+  expect merged([first]).mark("ana", am(10)) == :absent
+  expect merged([first]).mark("cy", am(10)) is none and merged([first]).mark("ana", pm(10)) is none
+  expect merged([first, first.replace("Absent", "present")]).mark("ana", am(10)) == :present
+}
+
+test "one file can't mark a child both ways" {
+  text = register_headings + "2024-09-10,am,1A,ana,absent\n2024-09-10,am,1A,ana,present\n"
+  expect reasons(() => { _ = merged([text]) })
+    == ["in.csv: line 3: pupil ana has two different marks for 2024-09-10 am"]
+}
+
+test "a mark that can't be right is refused" {
+  (row, reason) = each(
+    ("2024-09-11,am,1A,ana,absent", "2024-09-11 is in the future"),
+    ("2024-09-07,am,1A,ana,absent", "2024-09-07 isn't a school day"),
+    ("2024-09-03,am,1A,dev,absent", "pupil dev isn't enrolled on 2024-09-03"),
+    ("2024-09-10,am,1A,dev,absent", "pupil dev is in class 3B on 2024-09-10, not 1A"),
+    ("2024-09-10,am,1A,zed,absent", "pupil zed isn't in pupils.csv"),
+    ("2024-09-10,,1A,ana,absent", "the session must be am or pm"),
+    ("2024-09-10,am,1A,ana,x", "the mark must be present, late or absent"),
+  )
+  expect_refused(register_headings, row, reason)
+}
+
+test "a sign-in belongs to the half day that its time falls in" {
+  (time, is_morning) = each(("9:05", true), ("11:59", true), ("12:00", false), ("13:15", false))
+  attendance = merged([sign_in_headings + "2024-09-10,ana,{time}"])
+  expect attendance.has_signed_in("ana", am(10)) == is_morning
+  expect attendance.has_signed_in("ana", pm(10)) == not is_morning
+}
+
+test "a sign-in can be voided, and one that can't be right is refused" {
+  text = sign_in_headings + "2024-09-10,ana,09:05\n2024-09-10,ana,void"
+  expect not merged([text]).has_signed_in("ana", am(10))
+  expect_refused(sign_in_headings, "2024-09-11,ana,09:05", "2024-09-11 is in the future")
+  expect_refused(
+    sign_in_headings,
+    "2024-09-10,ana,1:15",
+    "the time must be on the 24-hour clock, such as 09:05 or 13:15, or be void",
+  )
+}
+
+test "a note is for one day unless it says otherwise, and may be for days to come" {
+  attendance = merged([
+    note_headings + "ana,2024-09-03,,pm,excused,dentist\nana,2024-09-11,2024-09-17,,unexcused,trip",
+  ])
+  expect attendance.note("ana", pm(3))
+    == Note { dates: days(3, 3), session: :pm, decision: :excused, reason: "dentist" }
+  expect attendance.note("ana", am(17))
+    == Note { dates: days(11, 17), session: none, decision: :unexcused, reason: "trip" }
+}
+
+test "a note that can't be right is refused" {
+  (row, reason) = each(
+    ("ana,2024-09-04,2024-09-03,,excused,", "the note ends before it begins"),
+    ("ana,2024-09-04,2042-09-05,,excused,", "the note has dates outside the school year"),
+    (
+      "ana,2024-09-13,2024-09-16,,excused,",
+      "pupil ana isn't due in school on any of the note's dates",
+    ),
+    ("dev,2024-09-03,,,excused,", "pupil dev isn't due in school on any of the note's dates"),
+    ("ana,2024-09-04,,,,", "the decision must be excused, unexcused or void"),
+  )
+  expect_refused(note_headings, row, reason)
+}
+
+test "a file of no known kind is refused" {
+  text = each("", "pupil,date\nana,2024-09-10\n")
+  expect reasons(() => { _ = merged([text]) })
+    == [`in.csv: a register needs a "mark" column, sign-ins a "time" and notes a "decision"`]
+}
+
+test "a damaged file is merged or refused, with no crash" (position: u16, new_byte: u8?) {
+  for text in [
+    register_headings + "2024-09-10,am,1A,ana,absent\n",
+    sign_in_headings + "2024-09-10,ana,9:05\n",
+    note_headings + "ana,2024-09-03,2024-09-04,pm,excused,\"flu, bad\"\n",
+  ] {
+    var bytes = copy text.bytes
+    at = Int(position) % bytes.size
+    if new_byte is some(byte) { bytes[at] = byte } else { bytes.truncate(at) }
+    _ = reasons(() => { _ = merged([bytes.utf8_lossy()]) })
+  }
+}
