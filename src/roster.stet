@@ -11,6 +11,8 @@ Household is csv.Csv { id as "household" }
 pub data Enrollment { class: Text, dates: Span }
 pub data Pupil { id: Text, name: Text, household: Text, enrollments: List<Enrollment> = [] }
 
+pub fn Pupil.label(self) -> Text { "{@name} ({@id})" }
+
 // None if the pupil isn't enrolled on that date.
 pub fn Pupil.class_on(self, date: Date) -> Str? {
   @enrollments.first_where(enrollment => enrollment.dates.has(date))?.class
