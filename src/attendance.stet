@@ -99,6 +99,15 @@ pub fn Attendance.status(self, calendar: Calendar, pupil: Pupil, half_day: HalfD
   )
 }
 
+// The ids of all the pupils that there's anything about.
+pub fn Attendance.pupils(self) -> Set<Text> {
+  Set.of(@marks.keys() + @sign_ins.keys() + @notes.keys())
+}
+
+pub fn Attendance.has_marks_outside(self, dates: Span) -> Bool {
+  @marks.any((_, marks) => marks.any((half_day, _) => not dates.has(half_day.date)))
+}
+
 // A second mark for the same half day corrects the first.
 pub fn Attendance.set_mark(edit self, pupil: Str, half_day: HalfDay, mark: Mark) {
   // A row of a register marks that child for that half day, and nobody else.

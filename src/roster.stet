@@ -8,6 +8,12 @@ import ./sheet { Filled, Sheet }
 pub data Household { id: Filled, name: Filled, phone: Text, address: Text }
 Household is csv.Csv { id as "household" }
 
+pub fn Household.label(self) -> Text { "{@name} ({@id})" }
+
+pub fn Household.phone_label(self) -> Str {
+  if @phone.is_empty() { "no phone" } else { @phone }
+}
+
 pub data Enrollment { class: Text, dates: Span }
 pub data Pupil { id: Text, name: Text, household: Text, enrollments: List<Enrollment> = [] }
 

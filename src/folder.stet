@@ -1,0 +1,42 @@
+// The school's folder: three files that the office writes, and the record that this program keeps.
+import io
+import json
+import time { Date }
+import ./office { Office }
+import ./record { Record }
+import ./refusal { Refusal }
+import ./roster { Roster }
+import ./school { School }
+
+pub fn read_office(dir: Path, today: Date) -> Office {
+  Office {
+    school: School.parse(io.read_text("{dir}/school.json")),
+    roster: Roster.parse(io.read_text("{dir}/households.csv"), io.read_text("{dir}/pupils.csv")),
+    today,
+  }
+}
+
+pub fn read_record(dir: Path, office: Office) -> Record {
+  saved = io.read("{dir}/record.json") catch io.Error { reason: :missing, .. } {
+    return Record(office.today)
+  }
+
+  record = json.decode_saved<Record>(saved) catch e { fail Refusal("record.json is damaged: {e}") }
+  record.check_against(office)
+  record
+}
+
+// The one way that the record is saved. Other runs wait meanwhile, and nothing is saved if `change`
+// fails. Returns what `change` has to tell the user.
+pub fn change_record<E>(
+  dir: Path,
+  office: Office,
+  change: fn(edit Record) -> Text fails E,
+) -> Text {
+  _lock = io.lock("{dir}/")
+  var record = read_record(dir, office)
+  output = change(edit record)
+  record.updated_on = office.today
+  io.save("{dir}/record.json", json.encode(record))
+  output
+}
