@@ -19,6 +19,7 @@ data Options {
 
 type Command =
   // merge registers, sign-ins and notes, and say what's to be done
+  | pupil(id: Text)  // show the status of each of a pupil's half days
   | morning(files: List<cli.File>)
 
 Options is cli.Cli {
@@ -36,11 +37,12 @@ fn working_date(chosen: Date?) -> Date {
 fn morning(dir: Path, office: Office, files: [cli.File]) -> Text {
   texts = files.map(file => io.read_text(file.path()))
   folder.change_record(dir, office, (edit record) => {
+    before = copy record.attendance
     for i, file in files {
       inbox.merge(edit record.attendance, office, file.text(), texts[i])
     }
 
-    report.morning(record, office)
+    report.morning(record, office, before)
   })
 }
 
@@ -49,6 +51,7 @@ fn run(options: Options) -> Text {
   office = folder.read_office(dir, working_date(options.today))
   match options.command {
     :morning(files) => morning(dir, office, files)
+    :pupil(id) => report.history(folder.read_record(dir, office), office, office.roster.pupil(id))
   }
 }
 

@@ -55,7 +55,28 @@ test "the morning's report builds on what earlier runs saved" with scenarios {
       Unaccounted for today, by household to call:
         Rosa Diaz (H1)  555-0101  Ana Diaz (ana), Ben Diaz (ben)
 
+      Corrections made by this run:
+        Cy Okafor (cy)  2024-09-02 am  was unexplained, now late
+
       """
+  })
+}
+
+test "a pupil's history has one line for each enrolled half day" with scenarios {
+  in_school(() => {
+    _ = output(2, "morning 1A.csv note.csv")
+    expect output(3, "pupil ana") == """
+      Ana Diaz (ana):
+        2024-09-02 am  excused   flu
+        2024-09-02 pm  excused   flu
+        2024-09-03 am  unmarked
+        2024-09-03 pm  unmarked
+
+      Half days: 2 unmarked, 0 present, 0 late, 2 excused, 0 unexcused, 0 unexplained
+
+      """
+    expect output(3, "pupil dev").starts_with("Dev Park (dev): none\n")
+    expect_refused(3, "pupil zed", "pupil zed isn't in pupils.csv")
   })
 }
 

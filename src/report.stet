@@ -1,16 +1,21 @@
 // What the secretary reads on the screen.
+import printf
 import unicode
+import ./attendance { Attendance, Status }
 import ./office { Office }
 import ./record { Record }
 import ./roll_call
+import ./roster { Pupil }
 
 type Rows = List<List<Text>>
 
-pub fn morning(record: Record, office: Office) -> Text {
+// `before` is the attendance as it was until this run's files were merged.
+pub fn morning(record: Record, office: Office, before: Attendance) -> Text {
   closed = if office.school.calendar.is_school_day(office.today) { "" } else { " (no school)" }
   var sections: List<Text> = ["Attendance on {office.today}{closed}\n"]
   sections.push(section("Missing registers", gap_rows(record, office)))
   sections.push(section("Unaccounted for today, by household to call", call_rows(record, office)))
+  sections.push(section("Corrections made by this run", correction_rows(record, office, before)))
   sections.join("\n")
 }
 
@@ -40,8 +45,46 @@ fn call_rows(record: Record, office: Office) -> Rows {
   rows
 }
 
-// The table also makes other people's text safe to show in a terminal.
+fn correction_rows(record: Record, office: Office, before: Attendance) -> Rows {
+  calendar = office.school.calendar
+  half_days = calendar.half_days_through(office.today)
+  var rows = Rows()
+  for _, pupil in office.roster.pupils {
+    for half_day in half_days {
+      was = before.status(calendar, pupil, half_day) else continue
+      if was != :unmarked
+          and record.attendance.status(calendar, pupil, half_day) is some(now)
+          and now != was {
+        rows.push([pupil.label(), "{half_day}", "was {was.name}, now {now.name}"])
+      }
+    }
+  }
+
+  rows
+}
+
+// The status of every half day that the pupil has been enrolled for.
+pub fn history(record: Record, office: Office, pupil: Pupil) -> Text {
+  var rows = Rows(), statuses = List<Status>()
+  for half_day in office.school.calendar.half_days_through(office.today) {
+    status = record.attendance.status(office.school.calendar, pupil, half_day) else continue
+    var row: List<Text> = ["{half_day}", status.name]
+    if status is :excused | :unexcused
+        and record.attendance.note(pupil.id, half_day) is some(note) {
+      row.push(note.reason)
+    }
+
+    rows.push(row)
+    statuses.push(status)
+  }
+
+  totals = Status.all.map(status => "{statuses.count(other => other == status)} {status.name}")
+  section(pupil.label(), rows) + "\nHalf days: {totals.join(", ")}\n"
+}
+
+// This also makes other people's text safe to show in a terminal.
 fn section(title: Str, rows: Rows) -> Text {
-  if rows.is_empty() { return "{title}: none\n" }
-  "{title}:\n" + unicode.format_table(rows, []).lines().map(line => "  {line}\n").join("")
+  heading = printf.replace_control_chars(title)
+  if rows.is_empty() { return "{heading}: none\n" }
+  "{heading}:\n" + unicode.format_table(rows, []).lines().map(line => "  {line}\n").join("")
 }
