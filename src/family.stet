@@ -1,21 +1,22 @@
 // One household's letters, and the rules for when the next may go out.
 import json { Json }
 import time { Date }
-import ./letter { Absence, Letter, reaching }
+import ./letter { Absence, Letter, Mailed, reaching }
 import ./school { Notice }
 
-pub data Mailed { letter: Letter, sent_on: Date }
-
-pub fn Mailed.has_period_ended(self, today: Date) -> Bool {
-  // The family has the whole of the last day to respond.
-  claim result == (today.day_number() > @sent_on.day_number() + @letter.notice.response_days)
-
-  time.days_between(@sent_on, today) > @letter.notice.response_days
+pub table Lapse    | explanation: Str {
+  corrected        | "a day that it cites was excused or corrected"
+  stage_changed    | "a correction to an earlier letter changed the family's stage"
+  settings_changed | "the school's settings for this letter changed"
+  no_longer_due    | "a child that it names has left, or is now under the threshold"
 }
+
+pub data Canceled { letter: Letter, canceled_on: Date, why: Lapse }
 
 pub type Family {
   pub readonly draft: Letter? = none,
   pub readonly mailed: List<Mailed> = [],  // oldest first
+  pub readonly canceled: List<Canceled> = [],
 }
   // No letter is mailed until the response periods of all the earlier ones have ended.
   // allow(slow-guard): a household gets only a few letters in a year.
@@ -38,27 +39,91 @@ pub Family is Json
 
 pub fn Family.new() -> Family { Family {} }
 
-// The stage of the sternest letter that was mailed, or 0.
+// The stage of the sternest letter that was mailed and isn't withdrawn, or 0.
 pub fn Family.stage(self) -> Size {
-  claim result == 0 or any i in 0..@mailed.size { @mailed[i].letter.stage == result }
+  claim result == 0 or any i in 0..@mailed.size {
+    @mailed[i].letter.stage == result and not @mailed[i].is_withdrawn()
+  }
 
   var stage: Size = 0
-  for mailed in @mailed { stage = max(stage, mailed.letter.stage) }
+  for mailed in @mailed {
+    if not mailed.is_withdrawn() { stage = max(stage, mailed.letter.stage) }
+  }
+
   stage
 }
 
-// The letter that's due today, if any. `recent` has the household's absences in the window.
+// Brings the letters into line with the attendance. `counted` has every absence of the year that
+// still counts, and `recent` has this household's in the rolling window.
+pub fn Family.review(
+  edit self,
+  notices: [Notice],
+  counted: Set<Absence>,
+  recent: [Absence],
+  today: Date,
+) {
+  require every absence in recent { counted.has(absence) }
+
+  // No letter waits to be mailed over a day that has been excused, and a mailed one is flagged.
+  claim if @draft is some(draft) {
+    every absence in draft.cited { counted.has(absence) }
+  }
+
+  claim every mailed in @mailed { mailed.owns_up(counted) }
+
+  // What was mailed, and when, is never forgotten.
+  claim @mailed.size == (old @mailed).size
+  claim every i in 0..@mailed.size {
+    @mailed[i].letter == (old @mailed)[i].letter and @mailed[i].sent_on == (old @mailed)[i].sent_on
+  }
+
+  // A withdrawn letter isn't a step toward a sterner one.
+  claim if @draft is some(draft) {
+    draft.stage == 1 or any i in 0..@mailed.size {
+      @mailed[i].letter.stage == draft.stage - 1 and not @mailed[i].is_withdrawn()
+    }
+  }
+
+  @mailed = @mailed.map(mailed => mailed.reviewed(counted))
+  if @draft is some(letter) and @lapse(letter, notices, counted, recent) is some(why) {
+    @canceled.push(Canceled { letter, canceled_on: today, why })
+    @draft = none
+  }
+
+  if @draft is none { @draft = @due(notices, recent, today) }
+}
+
+// Why a draft mustn't be mailed any more, if it mustn't.
+fn Family.lapse(
+  self,
+  draft: Letter,
+  notices: [Notice],
+  counted: Set<Absence>,
+  recent: [Absence],
+) -> Lapse? {
+  if not draft.cited.all(absence => counted.has(absence)) { return :corrected }
+  if draft.stage - 1 != @stage() { return :stage_changed }
+  if notices.get(draft.stage - 1) != draft.notice { return :settings_changed }
+
+  still_due = reaching(recent, draft.notice.half_days)
+  if not draft.cited.all(cited => still_due.any(absence => absence.pupil == cited.pupil)) {
+    return :no_longer_due
+  }
+
+  none
+}
+
+// The letter that's due today, if any.
 fn Family.due(self, notices: [Notice], recent: [Absence], today: Date) -> Letter? {
+  // Nothing is drafted while the family still has time to respond.
+  claim result is none or every mailed in @mailed { mailed.has_period_ended(today) }
+
   if not @mailed.all(mailed => mailed.has_period_ended(today)) { return none }
   stage = @stage()
   notice = try notices.get(stage)
   cited = reaching(recent, notice.half_days)
   if cited.is_empty() { return none }
-  Letter { number: @mailed.size + 1, stage: stage + 1, notice, cited }
-}
-
-pub fn Family.review(edit self, notices: [Notice], recent: [Absence], today: Date) {
-  if @draft is none { @draft = @due(notices, recent, today) }
+  Letter { number: @mailed.size + @canceled.size + 1, stage: stage + 1, notice, cited }
 }
 
 pub type NotMailed = no_draft | too_soon
@@ -73,4 +138,11 @@ pub fn Family.mail_draft(edit self, today: Date) {
   if not @mailed.all(mailed => mailed.has_period_ended(today)) { fail NotMailed.too_soon }
   letter = @draft.take() else fail NotMailed.no_draft
   @mailed.push(Mailed { letter, sent_on: today })
+}
+
+// Records that the family has been told of the corrections to `mailed[at]`, which clears its flag.
+pub fn Family.tell(edit self, at: Size) {
+  require at < @mailed.size
+
+  @mailed[at].told = @mailed[at].corrected
 }

@@ -6,7 +6,7 @@ fn mornings(pupil: Str, from: Int, to: Int) -> List<Absence> {
 }
 
 fn Family.see(edit self, absences: [Absence], day: Int) {
-  @review(sample_school().letters, absences, sep(day))
+  @review(sample_school().letters, Set.of(absences), absences, sep(day))
 }
 
 // A family that was mailed a letter about these absences on each of these days.
@@ -60,4 +60,81 @@ test "a saved family that skips a stage or a response period can't be read" {
   expect json.try_decode<Family>(saved) is not none
   expect json.try_decode<Family>(saved.replace(`"stage":2`, `"stage":3`)) is none
   expect json.try_decode<Family>(saved.replace("2024-09-14", "2024-09-13")) is none
+}
+
+fn Family.lapses(self) -> List<Lapse> { @canceled.map(canceled => canceled.why) }
+
+test "a correction cancels a draft, and one with a new number follows if it's still due" {
+  var family = Family()
+  family.see(mornings("ana", 1, 3), 3)
+  family.see(mornings("ana", 1, 4), 4)
+  expect family.draft?.cited == mornings("ana", 1, 3) and family.canceled.is_empty()
+
+  family.see(mornings("ana", 3, 4), 5)
+  expect family.draft?.number == 2 and family.draft?.cited == mornings("ana", 3, 4)
+
+  family.see(mornings("ana", 4, 4), 6)
+  expect family.draft is none and family.lapses() == [:corrected, :corrected]
+}
+
+test "absences that leave the window cancel a draft, but don't touch a mailed letter" {
+  absences = mornings("ana", 1, 4)
+  var family = written_to(absences, [4])
+  family.see(absences, 8)
+  family.review(sample_school().letters, Set.of(absences), absences[1..], sep(15))
+  expect family.lapses() == [:no_longer_due] and family.draft is none
+  expect family.stage() == 1 and not family.mailed[0].is_flagged()
+}
+
+test "new wording replaces a draft, and a shorter period doesn't apply to a mailed letter" {
+  absences = mornings("ana", 1, 4)
+  var notices = sample_school().letters
+  notices[0].response_days = 1
+  notices[1].text = "New words."
+
+  var family = written_to(absences, [4])
+  family.review(notices, Set.of(absences), absences, sep(7))
+  expect family.draft is none
+
+  family.see(absences, 8)
+  family.review(notices, Set.of(absences), absences, sep(8))
+  expect family.lapses() == [:settings_changed] and family.draft?.notice == notices[1]
+}
+
+test "each correction flags a mailed letter, and one that takes it under its threshold withdraws it" {
+  var family = written_to(mornings("ana", 1, 3), [3])
+  family.see(mornings("ana", 2, 3), 4)
+  expect family.mailed[0].is_flagged() and family.stage() == 1
+
+  family.tell(0)
+  family.see(mornings("ana", 2, 3), 5)
+  expect not family.mailed[0].is_flagged()
+
+  family.see(mornings("ana", 3, 3), 6)
+  expect family.mailed[0].is_flagged() and family.stage() == 0
+}
+
+test "a letter stands while one of the children that it names is still at the threshold" {
+  var family = written_to(mornings("ana", 1, 2) + mornings("ben", 1, 2), [3])
+  family.see(mornings("ben", 1, 2), 4)
+  expect family.mailed[0].is_flagged() and family.stage() == 1
+}
+
+test "withdrawing a letter takes back the sterner draft that followed it" {
+  var family = written_to(mornings("ana", 1, 2), [2])
+  later = mornings("ana", 20, 23)
+  family.review(sample_school().letters, Set.of(mornings("ana", 1, 2) + later), later, sep(23))
+  expect family.draft?.stage == 2
+
+  family.see(later, 24)
+  expect family.lapses() == [:stage_changed] and family.draft?.stage == 1
+}
+
+test "undoing a correction restores a letter, unless the family was told to disregard it" {
+  was_told = each(false, true)
+  var family = written_to(mornings("ana", 1, 2), [2])
+  family.see([], 3)
+  if was_told { family.tell(0) }
+  family.see(mornings("ana", 1, 2), 4)
+  expect family.mailed[0].is_withdrawn() == was_told and not family.mailed[0].is_flagged()
 }

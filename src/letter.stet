@@ -1,4 +1,5 @@
-// A letter, and the absences that call for one.
+// A letter, the absences that call for one, and what corrections do to one that's been mailed.
+import time { Date }
 import ./calendar { HalfDay }
 import ./school { Count, Notice }
 
@@ -16,4 +17,46 @@ pub data Letter {
 // The absences of those children who have at least `threshold` of them.
 pub fn reaching(absences: [Absence], threshold: Int) -> List<Absence> {
   absences.filter(absence => absences.count(other => other.pupil == absence.pupil) >= threshold)
+}
+
+pub data Mailed {
+  letter: Letter,
+  sent_on: Date,
+  corrected: List<Absence> = [],  // what it cites that no longer counts
+  told: List<Absence> = [],       // the corrections that the family has been told of
+}
+
+pub fn Mailed.has_period_ended(self, today: Date) -> Bool {
+  // The family has the whole of the last day to respond.
+  claim result == (today.day_number() > @sent_on.day_number() + @letter.notice.response_days)
+
+  time.days_between(@sent_on, today) > @letter.notice.response_days
+}
+
+pub fn Mailed.is_flagged(self) -> Bool { @corrected.any(absence => not @told.has(absence)) }
+
+// It's withdrawn if what's left of it wouldn't have called for the letter.
+pub fn Mailed.is_withdrawn(self) -> Bool {
+  left = @letter.cited.filter(absence => not @corrected.has(absence))
+  reaching(left, @letter.notice.half_days).is_empty()
+}
+
+// A correction that was a mistake can be undone, but not once the family has been told to disregard
+// the letter.
+pub fn Mailed.is_disregarded(self) -> Bool { @is_withdrawn() and not @is_flagged() }
+
+// `counted` has every absence of the year that still counts.
+pub fn Mailed.reviewed(self, counted: Set<Absence>) -> Mailed {
+  claim result.letter == @letter and result.sent_on == @sent_on and result.told == @told
+  claim result.owns_up(counted)
+
+  if @is_disregarded() { return self }
+  Mailed { ..self, corrected: @letter.cited.filter(absence => not counted.has(absence)) }
+}
+
+// If the family holds a letter that's wrong about a day, it's flagged until they've been told.
+pub spec fn Mailed.owns_up(self, counted: Set<Absence>) -> Bool {
+  every absence in @letter.cited {
+    counted.has(absence) or @is_flagged() or @told.has(absence) or @is_disregarded()
+  }
 }
