@@ -39,6 +39,8 @@ pub Family is Json
 
 pub fn Family.new() -> Family { Family {} }
 
+pub fn Family.has_letters(self) -> Bool { @draft is not none or @mailed.size + @canceled.size > 0 }
+
 // The stage of the sternest letter that was mailed and isn't withdrawn, or 0.
 pub fn Family.stage(self) -> Size {
   claim result == 0 or any i in 0..@mailed.size {

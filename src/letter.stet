@@ -14,6 +14,24 @@ pub data Letter {
   cited: List<Absence>,
 }
 
+// What the office calls a letter: H1-2 is household H1's second.
+pub data LetterId { household: Text, number: Count }
+
+pub LetterId is Shown {
+  fn text(self) -> Text { "{@household}-{@number}" }
+}
+
+pub LetterId is FromText {
+  misfit = "must be a letter's id, such as H1-2"
+
+  fn read(text: Str) -> LetterId? {
+    (household, digits) = text.cut_last('-')
+    LetterId { household, number: try Count.of(try (try digits).to_int()) }
+  }
+}
+
+pub fn Letter.id(self, household: Str) -> LetterId { LetterId { household, number: @number } }
+
 // The absences of those children who have at least `threshold` of them.
 pub fn reaching(absences: [Absence], threshold: Int) -> List<Absence> {
   absences.filter(absence => absences.count(other => other.pupil == absence.pupil) >= threshold)

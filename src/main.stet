@@ -42,6 +42,7 @@ fn morning(dir: Path, office: Office, files: [cli.File]) -> Text {
       inbox.merge(edit record.attendance, office, file.text(), texts[i])
     }
 
+    record.review_letters(office)
     report.morning(record, office, before)
   })
 }

@@ -58,6 +58,13 @@ test "the morning's report builds on what earlier runs saved" with scenarios {
       Corrections made by this run:
         Cy Okafor (cy)  2024-09-02 am  was unexplained, now late
 
+      Letters canceled today, not to be mailed: none
+
+      Mailed letters to correct with the family: none
+
+      Letters to mail:
+        H1-1  Reminder  Rosa Diaz  Ana Diaz: 2 half days
+
       """
   })
 }
@@ -77,6 +84,50 @@ test "a pupil's history has one line for each enrolled half day" with scenarios 
       """
     expect output(3, "pupil dev").starts_with("Dev Park (dev): none\n")
     expect_refused(3, "pupil zed", "pupil zed isn't in pupils.csv")
+  })
+}
+
+test "a late note cancels the unsent letter, and a second run that day still says so"
+    with scenarios {
+  in_school(() => {
+    _ = output(2, "morning 1A.csv")
+    letters = """
+      Letters canceled today, not to be mailed:
+        H1-1  Reminder  Rosa Diaz  a day that it cites was excused or corrected
+
+      Mailed letters to correct with the family: none
+
+      Letters to mail: none
+
+      """
+    expect output(3, "morning note.csv").ends_with(letters)
+    expect output(3, "morning").ends_with(letters)
+    expect not output(4, "morning").contains("H1-1")
+  })
+}
+
+test "a draft lapses when its absences leave the window, which skips closed days" with scenarios {
+  in_school(() => {
+    expect output(17, "morning 1A.csv").ends_with("Ana Diaz: 2 half days\n")
+    expect output(18, "morning").ends_with("Letters to mail: none\n")
+  })
+}
+
+test "a draft doesn't outlast a child's leaving or change of household" with scenarios {
+  in_school(() => {
+    _ = output(2, "morning 1A.csv")
+    write_file("pupils.csv", pupils_csv.replace("H1,1A,,", "H2,1A,,2024-09-03"))
+    expect output(3, "morning")
+      .ends_with("mail:\n  H2-1  Reminder  Sam Okafor  Ana Diaz: 2 half days\n")
+    expect output(4, "morning").ends_with("Letters to mail: none\n")
+
+    write_file("pupils.csv", pupils_csv.replace("H1", "H7"))
+    write_file("households.csv", households_csv.replace("H1", "H7"))
+    expect_refused(
+      4,
+      "morning",
+      "household H1 has letters in the record, so it has to stay in households.csv",
+    )
   })
 }
 

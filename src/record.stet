@@ -2,10 +2,17 @@
 import json { Json }
 import time { Date }
 import ./attendance { Attendance }
+import ./family { Family }
+import ./letter { Absence }
 import ./office { Office }
 import ./refusal { Refusal }
 
-pub data Record { updated_on: Date, attendance: Attendance }
+pub data Record {
+  updated_on: Date,
+  attendance: Attendance,
+  families: Map<Text, Family> = Map(),  // by household, for those that have had a letter drafted
+}
+
 pub Record is Json { is_saved = true }
 
 pub fn Record.new(today: Date) -> Record { Record { updated_on: today, attendance: Attendance() } }
@@ -30,4 +37,45 @@ pub fn Record.check_against(self, office: Office) {
       )
     }
   }
+
+  for id, _ in @families {
+    if not office.roster.households.has(id) {
+      fail Refusal("household {id} has letters in the record, so it has to stay in households.csv")
+    }
+  }
+}
+
+// Every half day of the year so far that counts toward a letter, by pupil and then in order.
+fn Record.absences(self, office: Office) -> List<Absence> {
+  calendar = office.school.calendar
+  half_days = calendar.half_days_through(office.today)
+  var absences = List<Absence>()
+  for id, pupil in office.roster.pupils {
+    for half_day in half_days {
+      status = @attendance.status(calendar, pupil, half_day) else continue
+      if status.counts_toward_letters { absences.push(Absence { pupil: id, half_day }) }
+    }
+  }
+
+  absences
+}
+
+// Applies the school's thresholds: cancels, flags and drafts letters.
+pub fn Record.review_letters(edit self, office: Office) {
+  counted = Set.of(@absences(office))
+  window_start = office.school.calendar.window_start(office.today, office.school.window_days)
+  var recent = Map<Text, List<Absence>>()
+  for absence in counted {
+    pupil = office.roster.pupil(absence.pupil)
+    if absence.half_day.date >= window_start and pupil.class_on(office.today) is not none {
+      recent.get_or_insert(pupil.household, []).push(absence)
+    }
+  }
+
+  for id, _ in office.roster.households {
+    edit family = @families.get_or_insert(id, Family())
+    family.review(office.school.letters, counted, recent.get(id) else [], office.today)
+  }
+
+  @families.retain((_, family) => family.has_letters())
 }

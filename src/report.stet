@@ -2,6 +2,7 @@
 import printf
 import unicode
 import ./attendance { Attendance, Status }
+import ./letter { Absence, Letter, Mailed }
 import ./office { Office }
 import ./record { Record }
 import ./roll_call
@@ -16,6 +17,9 @@ pub fn morning(record: Record, office: Office, before: Attendance) -> Text {
   sections.push(section("Missing registers", gap_rows(record, office)))
   sections.push(section("Unaccounted for today, by household to call", call_rows(record, office)))
   sections.push(section("Corrections made by this run", correction_rows(record, office, before)))
+  sections.push(section("Letters canceled today, not to be mailed", canceled_rows(record, office)))
+  sections.push(section("Mailed letters to correct with the family", flagged_rows(record, office)))
+  sections.push(section("Letters to mail", draft_rows(record, office)))
   sections.join("\n")
 }
 
@@ -61,6 +65,71 @@ fn correction_rows(record: Record, office: Office, before: Attendance) -> Rows {
   }
 
   rows
+}
+
+// These come from the record and not from this run, so running it again doesn't hide them.
+fn canceled_rows(record: Record, office: Office) -> Rows {
+  var rows = Rows()
+  for id, family in record.families {
+    for canceled in family.canceled {
+      if canceled.canceled_on != office.today { continue }
+      rows.push(letter_row(office, id, canceled.letter, canceled.why.explanation))
+    }
+  }
+
+  rows
+}
+
+fn flagged_rows(record: Record, office: Office) -> Rows {
+  var rows = Rows()
+  for id, family in record.families {
+    for mailed in family.mailed {
+      if not mailed.is_flagged() { continue }
+      phone = office.roster.household(id).phone_label()
+      rows.push(letter_row(office, id, mailed.letter, phone) + [correction(mailed, office)])
+    }
+  }
+
+  rows
+}
+
+fn correction(mailed: Mailed, office: Office) -> Text {
+  verdict = if mailed.is_withdrawn() { "withdrawn" } else { "still stands" }
+  children = mailed.corrected
+    .group_by(absence => absence.pupil)
+    .map(
+      (
+        id,
+        absences,
+      ) => "{office.roster.pupil(id).name} on {absences.map(absence => "{absence.half_day}").join(", ")}"
+    )
+  "{verdict}; wrong about {children.join(" and ")}"
+}
+
+fn draft_rows(record: Record, office: Office) -> Rows {
+  var rows = Rows()
+  for id, family in record.families {
+    draft = family.draft else continue
+    rows.push(letter_row(office, id, draft, tallies(draft.cited, office)))
+  }
+
+  rows
+}
+
+fn tallies(cited: [Absence], office: Office) -> Text {
+  cited
+    .group_by(absence => absence.pupil)
+    .map(
+      (
+        id,
+        absences,
+      ) => "{office.roster.pupil(id).name}: {absences.size.with_noun("half day", "half days")}"
+    )
+    .join(", ")
+}
+
+fn letter_row(office: Office, household: Str, letter: Letter, detail: Str) -> List<Text> {
+  ["{letter.id(household)}", letter.notice.title, office.roster.household(household).name, detail]
 }
 
 // The status of every half day that the pupil has been enrolled for.
