@@ -6,6 +6,7 @@ import time { Date }
 import zone
 import ./folder
 import ./inbox
+import ./letter { LetterId }
 import ./office { Office }
 import ./refusal { Refusal }
 import ./report
@@ -19,8 +20,13 @@ data Options {
 
 type Command =
   // merge registers, sign-ins and notes, and say what's to be done
-  | pupil(id: Text)  // show the status of each of a pupil's half days
+  | sent(letters: LetterIds)  // record that letters were mailed today
+  | told(letters: LetterIds)  // record that families were told of their letters' corrections
+  | household(id: Text)       // show a household's stage and letters
+  | pupil(id: Text)           // show the status of each of a pupil's half days
   | morning(files: List<cli.File>)
+
+type LetterIds = List<LetterId> where it.size > 0
 
 Options is cli.Cli {
   dir as "--dir FOLDER", today as "--today DATE", command as "COMMAND"
@@ -47,11 +53,33 @@ fn morning(dir: Path, office: Office, files: [cli.File]) -> Text {
   })
 }
 
+fn sent(dir: Path, office: Office, ids: [LetterId]) -> Text {
+  folder.change_record(dir, office, (edit record) => {
+    var output = ""
+    for id in ids {
+      output += report.sent(id, record.mark_sent(id, office.today))
+    }
+
+    output
+  })
+}
+
+fn told(dir: Path, office: Office, ids: [LetterId]) -> Text {
+  folder.change_record(dir, office, (edit record) => {
+    for id in ids { record.mark_told(id) }
+    ids.map(id => report.told(id)).join("")
+  })
+}
+
 fn run(options: Options) -> Text {
   dir: Path = options.dir?.path() else "."
   office = folder.read_office(dir, working_date(options.today))
   match options.command {
     :morning(files) => morning(dir, office, files)
+    :sent(ids) => sent(dir, office, ids)
+    :told(ids) => told(dir, office, ids)
+    :household(id) =>
+      report.letters(folder.read_record(dir, office), office, office.roster.household(id))
     :pupil(id) => report.history(folder.read_record(dir, office), office, office.roster.pupil(id))
   }
 }

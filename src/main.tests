@@ -131,6 +131,60 @@ test "a draft doesn't outlast a child's leaving or change of household" with sce
   })
 }
 
+test "the sterner letter comes the day after the response period, even for a sibling"
+    with scenarios {
+  in_school(() => {
+    marks = ["03,am", "03,pm", "04,am", "04,pm"].map(half_day => "2024-09-{half_day},3B,ben,absent")
+    write_file("more.csv", register_headings + marks.join("\n"))
+    _ = output(2, "morning 1A.csv")
+    for day in [3, 4] {
+      expect output(day, "sent H1-1") == "H1-1: mailed on 2024-09-03, response due by 2024-09-06\n"
+    }
+
+    expect output(6, "morning more.csv").ends_with("Letters to mail: none\n")
+    expect output(7, "morning").ends_with("H1-2  Warning  Rosa Diaz  Ben Diaz: 4 half days\n")
+    expect output(7, "household H1") == """
+      Letters to Rosa Diaz (H1), who is at stage 1:
+        H1-1  Reminder  Ana Diaz: 2 half days  mailed on 2024-09-03, response due by 2024-09-06
+        H1-2  Warning   Ben Diaz: 4 half days  to be mailed
+
+      """
+  })
+}
+
+test "a late note flags a mailed letter every morning, until the family is told" with scenarios {
+  in_school(() => {
+    _ = output(2, "morning 1A.csv")
+    _ = output(2, "sent H1-1")
+    expect_refused(2, "told H1-1", "letter H1-1 hasn't been flagged")
+
+    flag = "withdrawn; wrong about Ana Diaz on 2024-09-02 am, 2024-09-02 pm"
+    expect output(3, "morning note.csv").contains("H1-1  Reminder  Rosa Diaz  555-0101  {flag}\n")
+    expect output(40, "morning").contains(flag)
+
+    expect output(40, "told H1-1") == "H1-1: the family has been told of the corrections\n"
+    expect not output(40, "morning").contains("H1-1")
+    expect output(40, "household H1").contains("at stage 0")
+    expect output(40, "household H1").ends_with("{flag}; family told\n")
+  })
+}
+
+test "a canceled or unknown letter can't be sent" with scenarios {
+  in_school(() => {
+    _ = output(2, "morning 1A.csv")
+    expect_refused(2, "sent H1-1 H1-2", "there's no letter H1-2")
+    expect run_command(on(2, "sent H1")).exit_code == 2
+
+    _ = output(3, "morning note.csv")
+    expect_refused(
+      3,
+      "sent H1-1",
+      "letter H1-1 was canceled on 2024-09-03. If it has gone out, tell the family to disregard it",
+    )
+    expect output(3, "household H1").contains("canceled on 2024-09-03: a day that it cites")
+  })
+}
+
 test "one bad row keeps every file of the run out of the record" with scenarios {
   in_school(() => {
     write_file("bad.csv", sign_in_headings + "2024-09-02,cy,09:20\n2024-09-02,zed,09:20")
@@ -186,6 +240,9 @@ test "a damaged record is left as it is" with scenarios {
 table Concurrent | arguments: Str {
   register       | "morning 3B.csv"
   note           | "morning note.csv"
+  sent           | "sent H1-1"
+  told           | "told H1-1"
+  look           | "household H1"
 }
 
 test "two commands at once act as if one ran after the other" (
@@ -201,6 +258,6 @@ test "two commands at once act as if one ran after the other" (
 test "after a crash or a power cut, the record is the old one or the new one" with scenarios {
   in_school(() => {
     _ = output(2, "morning 1A.csv")
-    check_all_or_nothing(on(3, "morning 3B.csv note.csv"))
+    check_all_or_nothing(on(3, each("morning 3B.csv note.csv", "sent H1-1")))
   })
 }

@@ -3,7 +3,7 @@ import json { Json }
 import time { Date }
 import ./attendance { Attendance }
 import ./family { Family }
-import ./letter { Absence }
+import ./letter { Absence, Letter, LetterId, Mailed }
 import ./office { Office }
 import ./refusal { Refusal }
 
@@ -78,4 +78,46 @@ pub fn Record.review_letters(edit self, office: Office) {
   }
 
   @families.retain((_, family) => family.has_letters())
+}
+
+// A letter that's waiting or has been mailed. A canceled one is refused.
+pub fn Record.letter(self, id: LetterId) -> Letter {
+  family = @families.get(id.household) else fail no_such_letter(id)
+  if family.draft is some(draft) and draft.number == id.number { return draft }
+  if family.mailed.first_where(mailed => mailed.letter.number == id.number) is some(found) {
+    return found.letter
+  }
+
+  canceled = family.canceled.first_where(lapsed => lapsed.letter.number == id.number)
+    else fail no_such_letter(id)
+  fail Refusal(
+    "letter {id} was canceled on {canceled.canceled_on}. If it has gone out, tell the family to disregard it"
+  )
+}
+
+fn no_such_letter(id: LetterId) -> Refusal { Refusal("there's no letter {id}") }
+
+// Starts a letter's response period. Saying so a second time doesn't start it again.
+pub fn Record.mark_sent(edit self, id: LetterId, today: Date) -> Mailed {
+  letter = @letter(id)
+  edit family = @families[id.household]
+  if family.draft == letter {
+    family.mail_draft(today) catch e {
+      match e {
+        :too_soon => fail Refusal("letter {id} has to wait for an earlier one's response period")
+        :no_draft => panic("the letter is the family's draft")
+      }
+    }
+  }
+
+  family.mailed.first_where(mailed => mailed.letter == letter) else panic("it's been mailed")
+}
+
+pub fn Record.mark_told(edit self, id: LetterId) {
+  letter = @letter(id)
+  edit family = @families[id.household]
+  at = family.mailed.find_where(
+    mailed => mailed.letter == letter and not mailed.corrected.is_empty()
+  ) else fail Refusal("letter {id} hasn't been flagged")
+  family.tell(at)
 }

@@ -2,11 +2,12 @@
 import printf
 import unicode
 import ./attendance { Attendance, Status }
-import ./letter { Absence, Letter, Mailed }
+import ./family { Family }
+import ./letter { Absence, Letter, LetterId, Mailed }
 import ./office { Office }
 import ./record { Record }
 import ./roll_call
-import ./roster { Pupil }
+import ./roster { Household, Pupil }
 
 type Rows = List<List<Text>>
 
@@ -130,6 +131,45 @@ fn tallies(cited: [Absence], office: Office) -> Text {
 
 fn letter_row(office: Office, household: Str, letter: Letter, detail: Str) -> List<Text> {
   ["{letter.id(household)}", letter.notice.title, office.roster.household(household).name, detail]
+}
+
+pub fn sent(id: LetterId, mailed: Mailed) -> Text { "{id}: {mailing(mailed)}\n" }
+pub fn told(id: LetterId) -> Text { "{id}: the family has been told of the corrections\n" }
+
+fn mailing(mailed: Mailed) -> Text {
+  match mailed.sent_on.plus_days(mailed.letter.notice.response_days) {
+    some(last_day) => "mailed on {mailed.sent_on}, response due by {last_day}"
+    none => "mailed on {mailed.sent_on}, response due after the year 9999"
+  }
+}
+
+// A household's stage, and what became of each of its letters.
+pub fn letters(record: Record, office: Office, household: Household) -> Text {
+  family = record.families.get(household.id) else Family()
+  var fates = List<(Letter, Text)>()
+  if family.draft is some(draft) { fates.push((draft, "to be mailed")) }
+  for canceled in family.canceled {
+    fates.push((canceled.letter, "canceled on {canceled.canceled_on}: {canceled.why.explanation}"))
+  }
+
+  for mailed in family.mailed {
+    var fate = mailing(mailed)
+    if not mailed.corrected.is_empty() {
+      fate += "; {correction(mailed, office)}; "
+      fate += if mailed.is_flagged() { "family not yet told" } else { "family told" }
+    }
+
+    fates.push((mailed.letter, fate))
+  }
+
+  fates.sort_by(((letter, _)) => letter.number)
+  rows: Rows = fates.map(((letter, fate)) => [
+    "{letter.id(household.id)}",
+    letter.notice.title,
+    tallies(letter.cited, office),
+    fate,
+  ])
+  section("Letters to {household.label()}, who is at stage {family.stage()}", rows)
 }
 
 // The status of every half day that the pupil has been enrolled for.
