@@ -10,6 +10,7 @@ import ./letter { LetterId }
 import ./office { Office }
 import ./refusal { Refusal }
 import ./report
+import ./wording
 
 // Turns class registers, late sign-ins and notes from home into calls and letters.
 data Options {
@@ -20,10 +21,11 @@ data Options {
 
 type Command =
   // merge registers, sign-ins and notes, and say what's to be done
-  | sent(letters: LetterIds)  // record that letters were mailed today
-  | told(letters: LetterIds)  // record that families were told of their letters' corrections
-  | household(id: Text)       // show a household's stage and letters
-  | pupil(id: Text)           // show the status of each of a pupil's half days
+  | print(letters: List<LetterId>)  // print these unsent letters, or all of them, a page each
+  | sent(letters: LetterIds)        // record that letters were mailed today
+  | told(letters: LetterIds)        // record that families were told of their letters' corrections
+  | household(id: Text)             // show a household's stage and letters
+  | pupil(id: Text)                 // show the status of each of a pupil's half days
   | morning(files: List<cli.File>)
 
 type LetterIds = List<LetterId> where it.size > 0
@@ -53,6 +55,15 @@ fn morning(dir: Path, office: Office, files: [cli.File]) -> Text {
   })
 }
 
+const page_break = "\u{c}"
+
+fn print(dir: Path, office: Office, ids: [LetterId]) -> Text {
+  folder.read_record(dir, office)
+    .drafts_to_print(office, ids)
+    .map(((id, letter)) => wording.page(letter, office.roster.household(id.household), office))
+    .join(page_break)
+}
+
 fn sent(dir: Path, office: Office, ids: [LetterId]) -> Text {
   folder.change_record(dir, office, (edit record) => {
     var output = ""
@@ -76,6 +87,7 @@ fn run(options: Options) -> Text {
   office = folder.read_office(dir, working_date(options.today))
   match options.command {
     :morning(files) => morning(dir, office, files)
+    :print(ids) => print(dir, office, ids)
     :sent(ids) => sent(dir, office, ids)
     :told(ids) => told(dir, office, ids)
     :household(id) =>

@@ -185,6 +185,60 @@ test "a canceled or unknown letter can't be sent" with scenarios {
   })
 }
 
+test "a printed letter gives the dates, the school's words and the time to respond" with scenarios {
+  in_school(() => {
+    write_file("more.csv", register_headings + "2024-09-03,pm,1A,ana,absent")
+    _ = output(3, "morning 1A.csv 3B.csv more.csv")
+    expect output(4, "print H1-1") == """
+      Maple Elementary
+      Wednesday, September 4, 2024
+
+      Rosa Diaz
+      12 Elm St
+      Springfield
+
+      Reminder (H1-1)
+
+      Dear Rosa Diaz,
+
+      Our records show that Ana Diaz missed 3 half days of school without an
+      accepted excuse:
+
+        Monday, September 2, 2024 (all day)
+        Tuesday, September 3, 2024 (afternoon)
+
+      Please send a note.
+
+      Please respond within 3 days. You can call the office at 555-0100.
+
+      Sincerely,
+      Maple Elementary
+
+      """
+  })
+}
+
+test "each household's letter has its own page, and only letters still to mail print"
+    with scenarios {
+  in_school(() => {
+    write_file("more.csv", register_headings + "2024-09-03,pm,1A,cy,absent")
+    _ = output(3, "morning 1A.csv more.csv")
+    second = output(3, "print H2-1")
+    expect output(3, "print") == output(3, "print H1-1") + "\u{c}" + second
+    expect not second.contains("Diaz")
+
+    _ = output(3, "sent H1-1")
+    expect output(3, "print") == second
+    expect_refused(3, "print H1-1", "letter H1-1 has already been mailed")
+
+    // The 3rd is declared a closure after the fact.
+    write_file("school.json", school_json.replace("2024-09-13", "2024-09-03"))
+    expect_refused(3, "print", "letter H2-1 is out of date. Run the morning command first")
+    _ = output(3, "morning")
+    expect output(3, "print") == ""
+  })
+}
+
 test "one bad row keeps every file of the run out of the record" with scenarios {
   in_school(() => {
     write_file("bad.csv", sign_in_headings + "2024-09-02,cy,09:20\n2024-09-02,zed,09:20")

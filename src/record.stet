@@ -97,6 +97,33 @@ pub fn Record.letter(self, id: LetterId) -> Letter {
 
 fn no_such_letter(id: LetterId) -> Refusal { Refusal("there's no letter {id}") }
 
+// The drafts with these ids, or all of them if there are no ids.
+pub fn Record.drafts_to_print(self, office: Office, ids: [LetterId]) -> List<(LetterId, Letter)> {
+  for id in ids {
+    if @letter(id) != @families[id.household].draft {
+      fail Refusal("letter {id} has already been mailed")
+    }
+  }
+
+  // The roster, the settings or the date may have changed since the letters were last reviewed.
+  var reviewed = copy self
+  reviewed.review_letters(office)
+
+  var drafts = List<(LetterId, Letter)>()
+  for household, family in @families {
+    draft = family.draft else continue
+    id = draft.id(household)
+    if not ids.is_empty() and not ids.has(id) { continue }
+    if reviewed.families[household].draft != draft {
+      fail Refusal("letter {id} is out of date. Run the morning command first")
+    }
+
+    drafts.push((id, draft))
+  }
+
+  drafts
+}
+
 // Starts a letter's response period. Saying so a second time doesn't start it again.
 pub fn Record.mark_sent(edit self, id: LetterId, today: Date) -> Mailed {
   letter = @letter(id)

@@ -25,6 +25,16 @@ expect_exit 0 --today 2024-09-05 morning school/inbox/registers.csv school/inbox
 expect_text '2024-09-05 am  2A  not handed in'
 expect_text 'Rosa Diaz (H1)  555-0101  Ana Diaz (101), Ben Diaz (301)'
 
+expect_exit 0 --today 2024-09-05 print
+expect_text 'Tuesday, September 3, 2024 (all day)'
+expect_exit 0 --today 2024-09-05 sent H1-1
+expect_exit 0 --today 2024-09-06 morning school/inbox/notes.csv
+expect_text 'H1-1  Attendance reminder  Rosa Diaz  555-0101  withdrawn'
+expect_exit 0 --today 2024-09-06 told H1-1
+
+expect_exit 1 sent H1-2
+expect_text "there's no letter H1-2"
+
 expect_exit 2 morning missing.csv
 expect_text 'no such file or folder'
 

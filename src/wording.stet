@@ -1,0 +1,63 @@
+// A letter as the family reads it.
+import printf
+import time { Date }
+import unicode
+import zone
+import unicode/wrapping
+import ./letter { Absence, Letter }
+import ./office { Office }
+import ./roster { Household }
+
+const page_columns = 72.0
+
+pub fn page(letter: Letter, household: Household, office: Office) -> Text {
+  school = office.school
+  var lines: List<Text> = [school.name, long_date(office.today), "", household.name]
+  for line in household.address.lines() { lines.push(line) }
+  lines += [
+    "",
+    "{letter.notice.title} ({letter.id(household.id)})",
+    "",
+    "Dear {household.name},",
+    "",
+  ]
+
+  for id, absences in letter.cited.group_by(absence => absence.pupil) {
+    name = office.roster.pupil(id).name
+    missed = absences.size.with_noun("half day", "half days")
+    lines += wrapped(
+      "Our records show that {name} missed {missed} of school without an accepted excuse:"
+    )
+    lines += [""] + date_lines(absences) + [""]
+  }
+
+  // The period runs from the mailing, which is never before the printing, so the family gets at
+  // least what this promises.
+  period = letter.notice.response_days.with_noun("day", "days")
+  lines += wrapped("""
+    {letter.notice.text}
+
+    Please respond within {period}. You can call the office at {school.phone}.
+
+    Sincerely,
+    {school.name}
+    """)
+  lines.map(line => "{printf.replace_control_chars(line)}\n").join("")
+}
+
+fn date_lines(absences: [Absence]) -> List<Text> {
+  absences.group_by(absence => absence.half_day.date).map((date, halves) => {
+    part = if halves is [only] { only.half_day.session.label } else { "all day" }
+    "  {long_date(date)} ({part})"
+  })
+}
+
+fn long_date(date: Date) -> Text { zone.format("%A, %B %-d, %Y", date.start_of_day()) }
+
+// Keeps the text's own line breaks.
+fn wrapped(text: Str) -> List<Text> {
+  text.lines().flat_map(line => {
+    if line.is_blank() { return [""] }
+    wrapping.at_spaces(line, page_columns, word => F64(unicode.display_width(word)))
+  })
+}
