@@ -20,13 +20,12 @@ data Options {
 }
 
 type Command =
-  // merge registers, sign-ins and notes, and say what's to be done
+  | morning(files: List<cli.File>)  // merge registers, sign-ins and notes, and say what to do
   | print(letters: List<LetterId>)  // print these unsent letters, or all of them, a page each
   | sent(letters: LetterIds)        // record that letters were mailed today
   | told(letters: LetterIds)        // record that families were told of their letters' corrections
   | household(id: Text)             // show a household's stage and letters
   | pupil(id: Text)                 // show the status of each of a pupil's half days
-  | morning(files: List<cli.File>)
 
 type LetterIds = List<LetterId> where it.size > 0
 
