@@ -1,19 +1,17 @@
 // The school's folder: three files that the office writes, and the record that this program keeps.
 import io
 import json
-import time { Date }
+import zone { LocalTime }
 import ./office { Office }
 import ./record { Record }
 import ./refusal { Refusal }
 import ./roster { Roster }
 import ./school { School }
 
-pub fn read_office(dir: Path, today: Date) -> Office {
-  Office {
-    school: School.parse(io.read_text("{dir}/school.json")),
-    roster: Roster.parse(io.read_text("{dir}/households.csv"), io.read_text("{dir}/pupils.csv")),
-    today,
-  }
+pub fn read_office(dir: Path, now: LocalTime) -> Office {
+  school = School.parse(io.read_text("{dir}/school.json"))
+  roster = Roster.parse(io.read_text("{dir}/households.csv"), io.read_text("{dir}/pupils.csv"))
+  Office { today: now.date, session: school.session_at(now.time), school, roster }
 }
 
 pub fn read_record(dir: Path, office: Office) -> Record {

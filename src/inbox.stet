@@ -56,7 +56,7 @@ fn merge_sign_in(edit attendance: Attendance, office: Office, row: SignInRow) {
   _ = expected_class(office, row.pupil, row.date)
   if row.time.lower_ascii() == "void" { return attendance.void_sign_ins(row.pupil, row.date) }
 
-  session: Session = if parse_time(row.time) < office.school.morning_ends { :am } else { :pm }
+  session = office.school.session_at(parse_time(row.time))
   attendance.sign_in(row.pupil, HalfDay { date: row.date, session })
 }
 

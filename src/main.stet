@@ -2,8 +2,8 @@
 import cli
 import io
 import system
-import time { Date }
-import zone
+import time { Date, TimeOfDay }
+import zone { LocalTime }
 import ./folder
 import ./inbox
 import ./letter { LetterId }
@@ -33,12 +33,14 @@ Options is cli.Cli {
   dir as "--dir FOLDER", today as "--today DATE", command as "COMMAND"
 }
 
-// A date still to come could end a response period early, so that's refused.
-fn working_date(chosen: Date?) -> Date {
-  today = zone.local(system.time_zone()).to_local(Clock.now()).date
-  date = chosen else return today
-  if date > today { fail Refusal("--today {date} is in the future") }
-  date
+const end_of_day = TimeOfDay { hour: 23, minute: 59, second: 59, ms: 999 }
+
+// An earlier date is over. One still to come could end a response period early, so it's refused.
+fn working_time(chosen: Date?) -> LocalTime {
+  now = zone.local(system.time_zone()).to_local(Clock.now())
+  date = chosen else now.date
+  if date > now.date { fail Refusal("--today {date} is in the future") }
+  if date == now.date { now } else { LocalTime { date, time: end_of_day } }
 }
 
 fn morning(dir: Path, office: Office, files: [cli.File]) -> Text {
@@ -83,7 +85,7 @@ fn told(dir: Path, office: Office, ids: [LetterId]) -> Text {
 
 fn run(options: Options) -> Text {
   dir: Path = options.dir?.path() else "."
-  office = folder.read_office(dir, working_date(options.today))
+  office = folder.read_office(dir, working_time(options.today))
   match options.command {
     :morning(files) => morning(dir, office, files)
     :print(ids) => print(dir, office, ids)

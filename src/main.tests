@@ -239,6 +239,26 @@ test "each household's letter has its own page, and only letters still to mail p
   })
 }
 
+test "by the clock, today's afternoon registers aren't missing until the morning ends"
+    with scenarios {
+  in_school(() => {
+    scenarios.move_clock(sep(3).start_of_day() + 11h + 59m - Clock.now())
+    missing = """
+      Missing registers:
+        2024-09-02 am  1A  not handed in
+        2024-09-02 am  3B  not handed in
+        2024-09-02 pm  1A  not handed in
+        2024-09-02 pm  3B  not handed in
+        2024-09-03 am  1A  not handed in
+        2024-09-03 am  3B  not handed in
+      """
+    expect run_command("morning").stdout.contains("{missing}\n\n")
+
+    scenarios.move_clock(1m)
+    expect run_command("morning").stdout.contains("{missing}\n  2024-09-03 pm  1A  not handed in")
+  })
+}
+
 test "one bad row keeps every file of the run out of the record" with scenarios {
   in_school(() => {
     write_file("bad.csv", sign_in_headings + "2024-09-02,cy,09:20\n2024-09-02,zed,09:20")

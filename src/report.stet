@@ -2,6 +2,7 @@
 import printf
 import unicode
 import ./attendance { Attendance, Status }
+import ./calendar { HalfDay }
 import ./family { Family }
 import ./letter { Absence, Letter, LetterId, Mailed }
 import ./office { Office }
@@ -26,7 +27,8 @@ pub fn morning(record: Record, office: Office, before: Attendance) -> Text {
 
 fn gap_rows(record: Record, office: Office) -> Rows {
   pupils = office.roster.pupils.values()
-  roll_call.gaps(record.attendance, office.school.calendar, pupils, office.today).map(gap => [
+  now = HalfDay { date: office.today, session: office.session }
+  roll_call.gaps(record.attendance, office.school.calendar, pupils, now).map(gap => [
     "{gap.half_day}",
     gap.class,
     if gap.is_missing { "not handed in" } else { "no mark for {gap.unmarked.join(", ")}" },

@@ -7,9 +7,17 @@ import ./roster { Pupil }
 // A register that's missing, or that leaves out some of its class.
 pub data Gap { half_day: HalfDay, class: Text, is_missing: Bool, unmarked: List<Text> }
 
-// Every gap since the start of the year, oldest first.
-pub fn gaps(attendance: Attendance, calendar: Calendar, pupils: [Pupil], today: Date) -> List<Gap> {
-  calendar.half_days_through(today).flat_map(half_day => gaps_in(attendance, pupils, half_day))
+// Every gap since the start of the year, oldest first. An afternoon's registers aren't missing
+// until it has begun.
+pub fn gaps(
+  attendance: Attendance,
+  calendar: Calendar,
+  pupils: [Pupil],
+  now: HalfDay,
+) -> List<Gap> {
+  calendar.half_days_through(now.date)
+    .filter(half_day => half_day.date < now.date or half_day.session == :am or now.session == :pm)
+    .flat_map(half_day => gaps_in(attendance, pupils, half_day))
 }
 
 fn gaps_in(attendance: Attendance, pupils: [Pupil], half_day: HalfDay) -> List<Gap> {

@@ -59,7 +59,7 @@ test "a missing register is told apart from one that leaves a child out" {
   attendance.set_mark("ben", pm(2), :absent)
 
   // Dev isn't enrolled yet.
-  expect gaps(attendance, sample_school().calendar, sample_roster().pupils.values(), sep(2)) == [
+  expect gaps(attendance, sample_school().calendar, sample_roster().pupils.values(), pm(2)) == [
     Gap { half_day: am(2), class: "1A", is_missing: false, unmarked: ["Cy Okafor (cy)"] },
     Gap { half_day: am(2), class: "3B", is_missing: true, unmarked: ["Ben Diaz (ben)"] },
     Gap {

@@ -65,7 +65,7 @@ pub fn sample_school() -> School {
 }
 
 pub fn office_on(day: Int) -> Office {
-  Office { school: sample_school(), roster: sample_roster(), today: sep(day) }
+  Office { school: sample_school(), roster: sample_roster(), today: sep(day), session: :pm }
 }
 
 pub const register_headings = "date,session,class,pupil,mark\n"

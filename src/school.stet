@@ -1,7 +1,7 @@
 // The school's own settings, from school.json.
 import json { Json }
 import time { TimeOfDay }
-import ./calendar { Calendar }
+import ./calendar { Calendar, Session }
 import ./refusal { Refusal }
 import ./sheet { Filled }
 
@@ -25,6 +25,10 @@ pub data School {
 }
 
 School is Json
+
+pub fn School.session_at(self, time: TimeOfDay) -> Session {
+  if time < @morning_ends { :am } else { :pm }
+}
 
 pub fn School.parse(text: Str) -> School {
   school = json.decode_strict<School>(text) catch e { fail Refusal("school.json: {e}") }
