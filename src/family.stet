@@ -64,7 +64,7 @@ pub fn Family.review(
   recent: [Absence],
   today: Date,
 ) {
-  require every absence in recent { counted.has(absence) }
+  proved require every absence in recent { counted.has(absence) }
 
   // No letter waits to be mailed over a day that has been excused, and a mailed one is flagged.
   claim if @draft is some(draft) {

@@ -12,6 +12,9 @@ import ./refusal { Refusal }
 import ./report
 import ./wording
 
+// No command writes a file, other than by the one function that locks and saves the record.
+claim never uses files except [files.read, folder.change_record]
+
 // Turns class registers, late sign-ins and notes from home into calls and letters.
 data Options {
   dir: cli.File?,  // the school's folder, if it isn't the current one
