@@ -23,3 +23,31 @@ The spec doesn't settle these. Each says what the program does for now.
 5. No letter goes out over a day that has been excused: an unsent one is canceled, and a mailed one
    is flagged.
 6. A run saves all that it was given or none of it, and never loses what another run saved.
+
+## Other rules
+- A register is missing if nobody in the class has a mark. Otherwise the children that it leaves out
+  are listed, and a blank mark leaves a child out. Both are reported until they're filled, all year.
+- Today's afternoon registers aren't missing until the school's `morning_ends`.
+- A sign-in before `morning_ends` is for the morning, and any other for the afternoon.
+- A child who turns up in the afternoon needs no call, but the morning still counts as an absence.
+- A note may be for days to come, but has to lie in the school year and cover an enrolled school day.
+  Registers and sign-ins have to be for an enrolled school day that has come.
+- The mark or note that was merged last wins, even if it's from an old file handed in again. But one
+  file that gives a child two different marks for a half day is refused.
+- A void note takes back every earlier note for its half days.
+- A household has at most one draft, which names each enrolled child who is at its threshold.
+- A draft doesn't take in later absences. It's canceled if a day that it cites stops counting, the
+  family's stage or that letter's settings change, or a child that it names leaves the school or the
+  household or falls under the threshold. If a letter is still due, one with a new id replaces it.
+- A canceled letter can't be printed or recorded as sent. Nor does a draft print if the next
+  `morning` would cancel it.
+- A corrected mark, a sign-in, a closure or a change of enrollment dates affects letters as a note does.
+- Any correction to a day that a mailed letter cites flags it. It's also withdrawn if no child is at
+  its threshold on the cited days that are left. Later absences don't keep it standing.
+- Undoing the correction restores the letter, unless the family has been told that it's withdrawn.
+- A family's stage is that of its sternest mailed letter that isn't withdrawn.
+- No letter is drafted during any response period, even a withdrawn letter's. A period includes its
+  last day, and keeps the length that the letter promised if the settings change.
+- Nothing follows the last letter in school.json.
+- A roster without a pupil or household that's in the record is refused, and so is a school year
+  that leaves out a saved register.
