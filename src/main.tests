@@ -311,6 +311,15 @@ test "a damaged record is left as it is" with scenarios {
   })
 }
 
+test "a run whose output is lost says so, and has still saved its work" with scenarios {
+  in_school(() => {
+    process = scenarios.start_command(on(2, "morning 1A.csv"))
+    process.close_output()
+    expect process.wait_for_exit(1m) == 3
+    expect output(2, "morning").contains("H1-1  Reminder")
+  })
+}
+
 table Concurrent | arguments: Str {
   register       | "morning 3B.csv"
   note           | "morning note.csv"
