@@ -20,6 +20,19 @@ pub fn Note.covers(self, half_day: HalfDay) -> Bool {
   @dates.has(half_day.date) and (@session is none or @session == half_day.session)
 }
 
+// What home has to say about a half day: the decision of the last note that's about it, or `void`
+// if there's none. Claims use this to judge `covers` and `note`, so it mustn't call them.
+spec fn last_word(notes: [Note], half_day: HalfDay) -> Decision {
+  last = notes.last() else return :void
+  if is_about(last, half_day) { return last.decision }
+  last_word(notes[..notes.size - 1], half_day)
+}
+
+pub spec fn is_about(note: Note, half_day: HalfDay) -> Bool {
+  note.dates.from <= half_day.date <= note.dates.to
+    and if note.session is some(session) { session == half_day.session }
+}
+
 pub table Status | counts_toward_letters: Bool {
   unmarked       | false  // No register has a mark for it.
   present        | false
@@ -73,8 +86,20 @@ pub fn Attendance.has_signed_in(self, pupil: Str, half_day: HalfDay) -> Bool {
   @sign_ins.get(pupil) is some(half_days) and half_days.has(half_day)
 }
 
+pub spec fn Attendance.word_from_home(self, pupil: Str, half_day: HalfDay) -> Decision {
+  notes = @notes.get(pupil) else return :void
+  last_word(notes, half_day)
+}
+
+// Marked absent, and didn't sign in.
+pub spec fn Attendance.was_away(self, pupil: Str, half_day: HalfDay) -> Bool {
+  @mark(pupil, half_day) == :absent and not @has_signed_in(pupil, half_day)
+}
+
 // Where notes overlap, the one that came last decides.
 pub fn Attendance.note(self, pupil: Str, half_day: HalfDay) -> read Note? {
+  claim (result?.decision else :void) == @word_from_home(pupil, half_day)
+
   (try @notes.get(pupil)).last_where(note => note.covers(half_day))
 }
 
@@ -87,6 +112,16 @@ pub fn Attendance.status(self, calendar: Calendar, pupil: Pupil, half_day: HalfD
 
   // It's unmarked until a register marks it, whatever sign-ins and notes there are.
   claim if result is some(status) { (status == :unmarked) == (@mark(pupil.id, half_day) is none) }
+
+  // Only a register makes a child present, and only the last note says what an absence is.
+  spec is_away = @was_away(pupil.id, half_day)
+  spec word = @word_from_home(pupil.id, half_day)
+  claim if result is some(status) {
+    (status == :present) == (@mark(pupil.id, half_day) == :present)
+      and (status == :excused) == (is_away and word == :excused)
+      and (status == :unexcused) == (is_away and word == :unexcused)
+      and (status == :unexplained) == (is_away and word == :void)
+  }
 
   if not calendar.is_school_day(half_day.date) or pupil.class_on(half_day.date) is none {
     return none
@@ -112,21 +147,31 @@ pub fn Attendance.has_marks_outside(self, dates: Span) -> Bool {
 pub fn Attendance.set_mark(edit self, pupil: Str, half_day: HalfDay, mark: Mark) {
   // A row of a register marks that child for that half day, and nobody else.
   claim @mark(pupil, half_day) == mark
-  claim every other: Text, time: HalfDay {
-    (other == pupil and time == half_day) or @mark(other, time) == (old self).mark(other, time)
+  claim every other: Text, when: HalfDay {
+    (other == pupil and when == half_day) or @mark(other, when) == (old self).mark(other, when)
   }
+
+  claim identical(@sign_ins, old @sign_ins) and identical(@notes, old @notes)
 
   @marks.get_or_insert(pupil, Map())[half_day] = mark
 }
 
 pub fn Attendance.sign_in(edit self, pupil: Str, half_day: HalfDay) {
-  claim identical(@marks, old @marks)
+  claim identical(@marks, old @marks) and identical(@notes, old @notes)
+  claim every other: Text, when: HalfDay {
+    @has_signed_in(other, when)
+      == ((other == pupil and when == half_day) or (old self).has_signed_in(other, when))
+  }
 
   @sign_ins.get_or_insert(pupil, Set()).add(half_day)
 }
 
 pub fn Attendance.void_sign_ins(edit self, pupil: Str, date: Date) {
-  claim identical(@marks, old @marks)
+  claim identical(@marks, old @marks) and identical(@notes, old @notes)
+  claim every other: Text, when: HalfDay {
+    @has_signed_in(other, when)
+      == ((old self).has_signed_in(other, when) and not (other == pupil and when.date == date))
+  }
 
   if edit @sign_ins.get(pupil) is some(half_days) {
     half_days.retain(half_day => half_day.date != date)
@@ -134,10 +179,32 @@ pub fn Attendance.void_sign_ins(edit self, pupil: Str, date: Date) {
 }
 
 pub fn Attendance.add_note(edit self, pupil: Str, take note: Note) {
-  claim identical(@marks, old @marks)
+  claim identical(@marks, old @marks) and identical(@sign_ins, old @sign_ins)
+
+  // A note decides the half days that it's about, for that child, and changes nothing else.
+  claim every other: Text, when: HalfDay {
+    @word_from_home(other, when)
+      == if other == pupil and is_about(old note, when) {
+        (old note).decision
+      } else {
+        (old self).word_from_home(other, when)
+      }
+  }
 
   // The office may hand in the same growing file of notes every day.
   edit notes = @notes.get_or_insert(pupil, [])
+  proof dropping_changes_no_other_half_day(notes, note)
   notes.retain(earlier => earlier != note)
   notes.push(note)
+}
+
+proof fn dropping_changes_no_other_half_day(notes: [Note], dropped: Note) {
+  claim every half_day: HalfDay {
+    is_about(dropped, half_day)
+      or last_word(notes.filter(note => note != dropped), half_day) == last_word(notes, half_day)
+  }
+
+  if notes.size > 0 {
+    dropping_changes_no_other_half_day(notes[..notes.size - 1], dropped)
+  }
 }

@@ -72,9 +72,7 @@ fn is_unaccounted_for(
 }
 
 spec fn is_absent_without_word(attendance: Attendance, pupil: Pupil, half_day: HalfDay) -> Bool {
-  attendance.mark(pupil.id, half_day) == :absent
-    and not attendance.has_signed_in(pupil.id, half_day)
-    and attendance.note(pupil.id, half_day)?.decision is none | some(:void)
+  attendance.was_away(pupil.id, half_day) and attendance.word_from_home(pupil.id, half_day) == :void
 }
 
 // The children to ask about, under the id of the household to call.
