@@ -35,15 +35,31 @@ pub data Calendar { year: Span, closed: List<Span> = [] }
 pub Calendar is Json
 
 pub fn Calendar.is_school_day(self, date: Date) -> Bool {
+  // It's a Monday to Friday of the year, and a span includes both of its ends.
+  claim result
+    == (@year.from <= date <= @year.to
+      and date.weekday() is not 6 | 7
+      and every closure in @closed { date < closure.from or closure.to < date })
+
   @year.has(date) and date.weekday() <= 5 and not @closed.any(closure => closure.has(date))
 }
 
 // Every half day of school from the start of the year to the end of `last`, in order.
 pub fn Calendar.half_days_through(self, last: Date) -> List<HalfDay> {
+  claim every half_day: HalfDay {
+    result.has(half_day) == (@is_school_day(half_day.date) and half_day.date <= last)
+  }
+
   var half_days = List<HalfDay>()
-  for date in @year.from.through(min(last, @year.to)) {
+  dates = @year.from.through(min(last, @year.to))
+  for at, date in dates {
+    invariant every half_day: HalfDay {
+      half_days.has(half_day) == (@is_school_day(half_day.date) and dates[..at].has(half_day.date))
+    }
+
     if not @is_school_day(date) { continue }
-    for session in Session.all { half_days.push(HalfDay { date, session }) }
+    half_days.push(HalfDay { date, session: :am })
+    half_days.push(HalfDay { date, session: :pm })
   }
 
   half_days
@@ -51,6 +67,31 @@ pub fn Calendar.half_days_through(self, last: Date) -> List<HalfDay> {
 
 // The first day of the rolling window that holds the last `days` school days, counting today.
 pub fn Calendar.window_start(self, today: Date, days: Size) -> Date {
+  // The window is never longer than the school says, and is only shorter as the year begins.
+  spec so_far = @year.from.through(min(today, @year.to)).filter(date => @is_school_day(date))
+  claim if days > 0 {
+    so_far.count(date => date >= result) == min(days, so_far.size)
+  }
+
   school_days = @year.from.through(min(today, @year.to)).filter(date => @is_school_day(date))
+  prove is_rising(school_days)
+  if days > 0 and school_days.size > 0 {
+    proof count_from(school_days, max(school_days.size - days, 0))
+  }
+
   school_days.last_items(days).first() else @year.from
+}
+
+spec fn is_rising(dates: [Date]) -> Bool {
+  every j in 0..dates.size {
+    every i in 0..j { dates[i] < dates[j] }
+  }
+}
+
+proof fn count_from(dates: [Date], at: Int) {
+  require is_rising(dates), 0 <= at < dates.size
+  claim dates.count(date => date >= dates[at]) == dates.size - at
+
+  prove dates[..at].count(date => date >= dates[at]) == 0
+  prove dates[at..].count(date => date >= dates[at]) == dates.size - at
 }

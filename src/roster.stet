@@ -19,8 +19,19 @@ pub data Pupil { id: Text, name: Text, household: Text, enrollments: List<Enroll
 
 pub fn Pupil.label(self) -> Text { "{@name} ({@id})" }
 
+pub spec fn Pupil.is_enrolled_on(self, date: Date) -> Bool {
+  any stay in @enrollments { stay.dates.from <= date <= stay.dates.to }
+}
+
 // None if the pupil isn't enrolled on that date.
 pub fn Pupil.class_on(self, date: Date) -> Str? {
+  claim (result is not none) == @is_enrolled_on(date)
+  claim if result is some(class) {
+    any stay in @enrollments {
+      stay.class == class and stay.dates.from <= date <= stay.dates.to
+    }
+  }
+
   @enrollments.first_where(enrollment => enrollment.dates.has(date))?.class
 }
 
@@ -29,6 +40,18 @@ pub type Roster {
   pub readonly households: Map<Text, Household> = Map(),
   pub readonly pupils: Map<Text, Pupil> = Map(),
 }
+  // Each pupil is listed under their own id, and has a household to call and write to.
+  claim every id, pupil in @pupils { pupil.id == id and @households.has(pupil.household) }
+  claim every id, household in @households { household.id == id }
+
+  // Nobody is in two classes at once.
+  claim every _, pupil in @pupils {
+    every j, later in pupil.enrollments {
+      every earlier in pupil.enrollments[..j] {
+        earlier.dates.to < later.dates.from or later.dates.to < earlier.dates.from
+      }
+    }
+  }
 
 pub fn Roster.household(self, id: Str) -> read Household {
   @households.get(id) else fail Refusal("household {id} isn't in households.csv")
