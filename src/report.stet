@@ -28,11 +28,13 @@ pub fn morning(record: Record, office: Office, before: Attendance) -> Text {
 fn gap_rows(record: Record, office: Office) -> Rows {
   pupils = office.roster.pupils.values()
   now = HalfDay { date: office.today, session: office.session }
-  roll_call.gaps(record.attendance, office.school.calendar, pupils, now).map(gap => [
-    "{gap.half_day}",
-    gap.class,
-    if gap.is_missing { "not handed in" } else { "no mark for {gap.unmarked.join(", ")}" },
-  ])
+  roll_call.gaps(record.attendance, office.school.calendar, pupils, now)
+    .map(gap => ["{gap.half_day}", gap.class, shortfall(gap, office)])
+}
+
+fn shortfall(gap: roll_call.Gap, office: Office) -> Text {
+  if gap.is_missing { return "not handed in" }
+  "no mark for {gap.unmarked.map(id => office.roster.pupil(id).label()).join(", ")}"
 }
 
 fn call_rows(record: Record, office: Office) -> Rows {

@@ -5,7 +5,12 @@ import ./calendar { Calendar, HalfDay }
 import ./roster { Pupil }
 
 // A register that's missing, or that leaves out some of its class.
-pub data Gap { half_day: HalfDay, class: Text, is_missing: Bool, unmarked: List<Text> }
+pub data Gap {
+  half_day: HalfDay,
+  class: Text,
+  is_missing: Bool,
+  unmarked: List<Text>,  // pupils' ids
+}
 
 // Every gap since the start of the year, oldest first. An afternoon's registers aren't missing
 // until it has begun.
@@ -15,14 +20,90 @@ pub fn gaps(
   pupils: [Pupil],
   now: HalfDay,
 ) -> List<Gap> {
-  calendar.half_days_through(now.date)
+  // Every child who should have a mark by now, and has none, is reported under their class.
+  claim every half_day: HalfDay {
+    if is_register_due(calendar, half_day, now) {
+      reports_all(result, attendance, pupils, half_day)
+    }
+  }
+
+  // Nothing else is reported, and a register is called missing just when none of it has come.
+  claim every gap in result {
+    is_register_due(calendar, gap.half_day, now) and gap.is_true(attendance, pupils)
+  }
+
+  due = calendar.half_days_through(now.date)
     .filter(half_day => half_day.date < now.date or half_day.session == :am or now.session == :pm)
-    .flat_map(half_day => gaps_in(attendance, pupils, half_day))
+  prove every half_day: HalfDay {
+    due.has(half_day) == is_register_due(calendar, half_day, now)
+  }
+
+  var found = List<Gap>()
+  for at, half_day in due {
+    invariant every done in due[..at] { reports_all(found, attendance, pupils, done) }
+    invariant every gap in found { due.has(gap.half_day) and gap.is_true(attendance, pupils) }
+
+    found += gaps_in(attendance, pupils, half_day)
+  }
+
+  found
+}
+
+spec fn is_register_due(calendar: Calendar, half_day: HalfDay, now: HalfDay) -> Bool {
+  calendar.is_school_day(half_day.date)
+    and half_day.date <= now.date
+    and not (half_day.date == now.date and half_day.session == :pm and now.session == :am)
+}
+
+spec fn reports_all(
+  reported: [Gap],
+  attendance: Attendance,
+  pupils: [Pupil],
+  half_day: HalfDay,
+) -> Bool {
+  every pupil in pupils {
+    if pupil.class_on(half_day.date) is some(class)
+        and attendance.mark(pupil.id, half_day) is none {
+      any gap in reported {
+        gap.half_day == half_day and gap.class == class and gap.unmarked.has(pupil.id)
+      }
+    }
+  }
+}
+
+spec fn Gap.is_true(self, attendance: Attendance, pupils: [Pupil]) -> Bool {
+  @unmarked.size > 0 and @is_true_so_far(attendance, pupils)
+}
+
+spec fn Gap.is_true_so_far(self, attendance: Attendance, pupils: [Pupil]) -> Bool {
+  @is_missing == (every pupil in pupils {
+    if pupil.class_on(@half_day.date) == @class { attendance.mark(pupil.id, @half_day) is none }
+  })
+    and every id in @unmarked {
+      attendance.mark(id, @half_day) is none
+        and any pupil in pupils { pupil.id == id and pupil.class_on(@half_day.date) == @class }
+    }
 }
 
 fn gaps_in(attendance: Attendance, pupils: [Pupil], half_day: HalfDay) -> List<Gap> {
+  claim reports_all(result, attendance, pupils, half_day)
+  claim every gap in result { gap.half_day == half_day and gap.is_true(attendance, pupils) }
+
   var by_class = Map<Text, Gap>()
-  for pupil in pupils {
+  for at, pupil in pupils {
+    invariant every class, gap in by_class {
+      gap.class == class
+        and gap.half_day == half_day
+        and gap.is_true_so_far(attendance, pupils[..at])
+    }
+
+    invariant every seen in pupils[..at] {
+      if seen.class_on(half_day.date) is some(class) {
+        by_class.get(class) is some(gap)
+          and (attendance.mark(seen.id, half_day) is not none or gap.unmarked.has(seen.id))
+      }
+    }
+
     class = pupil.class_on(half_day.date) else continue
     edit gap = by_class.get_or_insert_by(class, () => Gap {
       half_day,
@@ -32,7 +113,7 @@ fn gaps_in(attendance: Attendance, pupils: [Pupil], half_day: HalfDay) -> List<G
     })
 
     if attendance.mark(pupil.id, half_day) is none {
-      gap.unmarked.push(pupil.label())
+      gap.unmarked.push(pupil.id)
     } else {
       gap.is_missing = false
     }

@@ -60,13 +60,8 @@ test "a missing register is told apart from one that leaves a child out" {
 
   // Dev isn't enrolled yet.
   expect gaps(attendance, sample_school().calendar, sample_roster().pupils.values(), pm(2)) == [
-    Gap { half_day: am(2), class: "1A", is_missing: false, unmarked: ["Cy Okafor (cy)"] },
-    Gap { half_day: am(2), class: "3B", is_missing: true, unmarked: ["Ben Diaz (ben)"] },
-    Gap {
-      half_day: pm(2),
-      class: "1A",
-      is_missing: true,
-      unmarked: ["Ana Diaz (ana)", "Cy Okafor (cy)"],
-    },
+    Gap { half_day: am(2), class: "1A", is_missing: false, unmarked: ["cy"] },
+    Gap { half_day: am(2), class: "3B", is_missing: true, unmarked: ["ben"] },
+    Gap { half_day: pm(2), class: "1A", is_missing: true, unmarked: ["ana", "cy"] },
   ]
 }
