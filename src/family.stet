@@ -1,7 +1,7 @@
 // One household's letters, and the rules for when the next may go out.
 import json { Json }
 import time { Date }
-import ./letter { Absence, Letter, Mailed, reaching }
+import ./letter { Absence, Letter, Mailed, reaching, tally }
 import ./school { Notice }
 
 pub table Lapse    | explanation: Str {
@@ -35,6 +35,18 @@ pub type Family {
     draft.stage == 1 or any i in 0..@mailed.size { @mailed[i].letter.stage == draft.stage - 1 }
   }
 
+  // Every letter cites enough to call for it, so it takes a correction to withdraw one.
+  claim if @draft is some(draft) { draft.stands_without([]) }
+  // allow(slow-guard): a household gets only a few letters in a year.
+  claim every mailed in @mailed { mailed.letter.stands_without([]) }
+
+  // A draft has a number that no earlier letter had, so a canceled letter's id can't name it.
+  claim if @draft is some(draft) { draft.number == @mailed.size + @canceled.size + 1 }
+  // allow(slow-guard): a household gets only a few letters in a year.
+  claim every mailed in @mailed { mailed.letter.number <= @mailed.size + @canceled.size }
+  // allow(slow-guard): a household gets only a few letters in a year.
+  claim every lapsed in @canceled { lapsed.letter.number <= @mailed.size + @canceled.size }
+
 pub Family is Json
 
 pub fn Family.new() -> Family { Family {} }
@@ -46,6 +58,8 @@ pub fn Family.stage(self) -> Size {
   claim result == 0 or any i in 0..@mailed.size {
     @mailed[i].letter.stage == result and not @mailed[i].is_withdrawn()
   }
+
+  claim every mailed in @mailed { mailed.is_withdrawn() or mailed.letter.stage <= result }
 
   var stage: Size = 0
   for mailed in @mailed {
@@ -71,7 +85,9 @@ pub fn Family.review(
     every absence in draft.cited { counted.has(absence) }
   }
 
-  claim every mailed in @mailed { mailed.owns_up(counted) }
+  claim every mailed in @mailed {
+    mailed.owns_up(counted) and mailed.is_fairly_flagged(counted)
+  }
 
   // What was mailed, and when, is never forgotten.
   claim @mailed.size == (old @mailed).size
@@ -145,6 +161,14 @@ pub fn Family.mail_draft(edit self, today: Date) {
 // Records that the family has been told of the corrections to `mailed[at]`, which clears its flag.
 pub fn Family.tell(edit self, at: Size) {
   require at < @mailed.size
+
+  claim not @mailed[at].is_flagged()
+  claim @mailed == (old @mailed).with_item_at(at, Mailed {
+    ..(old @mailed)[at],
+    told: (old @mailed)[at].corrected,
+  })
+
+  claim @draft == old @draft and @canceled == old @canceled
 
   @mailed[at].told = @mailed[at].corrected
 }

@@ -62,6 +62,21 @@ test "a saved family that skips a stage or a response period can't be read" {
   expect json.try_decode<Family>(saved.replace("2024-09-14", "2024-09-13")) is none
 }
 
+test "nor can one whose letter cites too little, or whose draft has an earlier letter's number" {
+  var family = written_to(mornings("ana", 1, 4), [4])
+  family.see(mornings("ana", 1, 4), 8)
+  saved = json.encode(family)
+  expect json.try_decode<Family>(saved) == family
+
+  (good, bad) = each(
+    (`"half_days":2`, `"half_days":5`),
+    (`"half_days":4`, `"half_days":5`),
+    (`"number":2`, `"number":1`),
+    (`"number":1`, `"number":2`),
+  )
+  expect json.try_decode<Family>(saved.replace(good, bad)) is none
+}
+
 fn Family.lapses(self) -> List<Lapse> { @canceled.map(canceled => canceled.why) }
 
 test "a correction cancels a draft, and one with a new number follows if it's still due" {

@@ -32,8 +32,24 @@ pub LetterId is FromText {
 
 pub fn Letter.id(self, household: Str) -> LetterId { LetterId { household, number: @number } }
 
+// Whether one of the children is still at the letter's threshold, once these are struck out.
+pub spec fn Letter.stands_without(self, struck: [Absence]) -> Bool {
+  any absence in @cited {
+    @cited.count(other => other.pupil == absence.pupil and not struck.has(other))
+      >= @notice.half_days
+  }
+}
+
+pub spec fn tally(absences: [Absence], pupil: Str) -> Int {
+  absences.count(absence => absence.pupil == pupil)
+}
+
 // The absences of those children who have at least `threshold` of them.
 pub fn reaching(absences: [Absence], threshold: Int) -> List<Absence> {
+  claim every absence: Absence {
+    result.has(absence) == (absences.has(absence) and tally(absences, absence.pupil) >= threshold)
+  }
+
   absences.filter(absence => absences.count(other => other.pupil == absence.pupil) >= threshold)
 }
 
@@ -51,30 +67,64 @@ pub fn Mailed.has_period_ended(self, today: Date) -> Bool {
   time.days_between(@sent_on, today) > @letter.notice.response_days
 }
 
-pub fn Mailed.is_flagged(self) -> Bool { @corrected.any(absence => not @told.has(absence)) }
+pub fn Mailed.is_flagged(self) -> Bool {
+  claim result == not every absence in @corrected { @told.has(absence) }
+
+  @corrected.any(absence => not @told.has(absence))
+}
 
 // It's withdrawn if what's left of it wouldn't have called for the letter.
 pub fn Mailed.is_withdrawn(self) -> Bool {
+  claim result == not @letter.stands_without(@corrected)
+
   left = @letter.cited.filter(absence => not @corrected.has(absence))
+  prove every absence in @letter.cited {
+    tally(left, absence.pupil)
+      == @letter.cited.count(other => other.pupil == absence.pupil and not @corrected.has(other))
+  }
+
+  prove every absence in @letter.cited {
+    tally(left, absence.pupil) == 0 or any other in left { other.pupil == absence.pupil }
+  }
+
   reaching(left, @letter.notice.half_days).is_empty()
 }
 
 // A correction that was a mistake can be undone, but not once the family has been told to disregard
 // the letter.
-pub fn Mailed.is_disregarded(self) -> Bool { @is_withdrawn() and not @is_flagged() }
+pub fn Mailed.is_disregarded(self) -> Bool {
+  claim if result { not @letter.stands_without(@told) }
+
+  @is_withdrawn() and not @is_flagged()
+}
 
 // `counted` has every absence of the year that still counts.
 pub fn Mailed.reviewed(self, counted: Set<Absence>) -> Mailed {
   claim result.letter == @letter and result.sent_on == @sent_on and result.told == @told
-  claim result.owns_up(counted)
+  claim result.owns_up(counted) and result.is_fairly_flagged(counted)
+  claim if @is_disregarded() {
+    result == self
+  } else {
+    every absence: Absence {
+      result.corrected.has(absence) == (@letter.cited.has(absence) and not counted.has(absence))
+    }
+  }
 
   if @is_disregarded() { return self }
   Mailed { ..self, corrected: @letter.cited.filter(absence => not counted.has(absence)) }
 }
 
-// If the family holds a letter that's wrong about a day, it's flagged until they've been told.
+// If the family holds a letter that's wrong about a day, it's flagged over that day until they've
+// been told of it, or of enough others to withdraw the letter.
 pub spec fn Mailed.owns_up(self, counted: Set<Absence>) -> Bool {
-  every absence in @letter.cited {
-    counted.has(absence) or @is_flagged() or @told.has(absence) or @is_disregarded()
+  not @letter.stands_without(@told) or every absence in @letter.cited {
+    counted.has(absence) or @told.has(absence) or (@is_flagged() and @corrected.has(absence))
+  }
+}
+
+// No family is asked to overlook a day that still counts.
+pub spec fn Mailed.is_fairly_flagged(self, counted: Set<Absence>) -> Bool {
+  if @is_flagged() {
+    every absence in @corrected { @letter.cited.has(absence) and not counted.has(absence) }
   }
 }
