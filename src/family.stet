@@ -69,6 +69,41 @@ pub fn Family.stage(self) -> Size {
   stage
 }
 
+pub spec fn Family.has_had_time(self, today: Date) -> Bool {
+  every mailed in @mailed { mailed.has_period_ended(today) }
+}
+
+// Whether a child is at the threshold of the family's next letter, and nothing holds that up.
+pub spec fn Family.is_owed_letter(self, notices: [Notice], recent: [Absence], today: Date) -> Bool {
+  @has_had_time(today)
+    and notices.get(@stage()) is some(next)
+    and any absence in recent { tally(recent, absence.pupil) >= next.half_days }
+}
+
+// Whether this is the family's next letter as the school words it now, every day that it cites
+// counts, and every child that it names is at its threshold.
+pub spec fn Family.deserves(
+  self,
+  letter: Letter,
+  notices: [Notice],
+  counted: Set<Absence>,
+  recent: [Absence],
+) -> Bool {
+  letter.stage == @stage() + 1
+    and notices.get(letter.stage - 1) == letter.notice
+    and every absence in letter.cited {
+      counted.has(absence) and tally(recent, absence.pupil) >= letter.notice.half_days
+    }
+}
+
+// Whether it cites all the recent absences of the children at its threshold, and no others.
+pub spec fn cites_all(letter: Letter, recent: [Absence]) -> Bool {
+  every absence: Absence {
+    letter.cited.has(absence)
+      == (recent.has(absence) and tally(recent, absence.pupil) >= letter.notice.half_days)
+  }
+}
+
 // Brings the letters into line with the attendance. `counted` has every absence of the year that
 // still counts, and `recent` has this household's in the rolling window.
 pub fn Family.review(
@@ -102,6 +137,26 @@ pub fn Family.review(
     }
   }
 
+  // A family that's owed a letter has a draft, and no family has one that it doesn't deserve.
+  claim if @is_owed_letter(notices, recent, today) { @draft is not none }
+  claim if @draft is some(draft) { @deserves(draft, notices, counted, recent) }
+
+  // A draft is kept for as long as it's deserved. Otherwise it's put among the canceled ones.
+  claim if old @draft is some(was) and not @deserves(was, notices, counted, recent) {
+    @canceled.size == (old @canceled).size + 1
+      and (old @canceled).is_prefix_of(@canceled)
+      and @canceled.last() is some(lapsed)
+      and lapsed.letter == was
+      and lapsed.canceled_on == today
+  } else {
+    @canceled == old @canceled and (old @draft is none or @draft == old @draft)
+  }
+
+  // A new draft waits for every response period, and leaves out no child.
+  claim if @draft is some(draft) and @draft != old @draft {
+    @has_had_time(today) and cites_all(draft, recent)
+  }
+
   @mailed = @mailed.map(mailed => mailed.reviewed(counted))
   if @draft is some(letter) and @lapse(letter, notices, counted, recent) is some(why) {
     @canceled.push(Canceled { letter, canceled_on: today, why })
@@ -119,6 +174,8 @@ fn Family.lapse(
   counted: Set<Absence>,
   recent: [Absence],
 ) -> Lapse? {
+  claim (result is none) == @deserves(draft, notices, counted, recent)
+
   if not draft.cited.all(absence => counted.has(absence)) { return :corrected }
   if draft.stage - 1 != @stage() { return :stage_changed }
   if notices.get(draft.stage - 1) != draft.notice { return :settings_changed }
@@ -135,6 +192,15 @@ fn Family.lapse(
 fn Family.due(self, notices: [Notice], recent: [Absence], today: Date) -> Letter? {
   // Nothing is drafted while the family still has time to respond.
   claim result is none or every mailed in @mailed { mailed.has_period_ended(today) }
+
+  // Otherwise it's the next letter, as soon as one child is at its threshold.
+  claim (result is not none) == @is_owed_letter(notices, recent, today)
+  claim if result is some(letter) {
+    letter.stage == @stage() + 1
+      and notices.get(@stage()) == letter.notice
+      and cites_all(letter, recent)
+      and letter.stands_without([])
+  }
 
   if not @mailed.all(mailed => mailed.has_period_ended(today)) { return none }
   stage = @stage()
