@@ -104,6 +104,32 @@ pub spec fn cites_all(letter: Letter, recent: [Absence]) -> Bool {
   }
 }
 
+// What a review leaves true, so that a claim about the whole record can say it of each family.
+pub spec fn Family.is_up_to_date(
+  self,
+  notices: [Notice],
+  counted: Set<Absence>,
+  recent: [Absence],
+  today: Date,
+) -> Bool {
+  (every mailed in @mailed {
+    mailed.owns_up(counted) and mailed.is_fairly_flagged(counted)
+  })
+    and if @draft is some(draft) {
+      @deserves(draft, notices, counted, recent)
+    } else {
+      not @is_owed_letter(notices, recent, today)
+    }
+}
+
+pub spec fn Family.has_same_mailings(self, other: Family) -> Bool {
+  @mailed.size == other.mailed.size and every i in 0..@mailed.size {
+    @mailed[i].letter == other.mailed[i].letter
+      and @mailed[i].sent_on == other.mailed[i].sent_on
+      and @mailed[i].told == other.mailed[i].told
+  }
+}
+
 // Brings the letters into line with the attendance. `counted` has every absence of the year that
 // still counts, and `recent` has this household's in the rolling window.
 pub fn Family.review(
@@ -120,15 +146,10 @@ pub fn Family.review(
     every absence in draft.cited { counted.has(absence) }
   }
 
-  claim every mailed in @mailed {
-    mailed.owns_up(counted) and mailed.is_fairly_flagged(counted)
-  }
+  claim every mailed in @mailed { mailed.owns_up(counted) }
 
   // What was mailed, and when, is never forgotten.
-  claim @mailed.size == (old @mailed).size
-  claim every i in 0..@mailed.size {
-    @mailed[i].letter == (old @mailed)[i].letter and @mailed[i].sent_on == (old @mailed)[i].sent_on
-  }
+  claim @has_same_mailings(old self)
 
   // A withdrawn letter isn't a step toward a sterner one.
   claim if @draft is some(draft) {
@@ -138,8 +159,7 @@ pub fn Family.review(
   }
 
   // A family that's owed a letter has a draft, and no family has one that it doesn't deserve.
-  claim if @is_owed_letter(notices, recent, today) { @draft is not none }
-  claim if @draft is some(draft) { @deserves(draft, notices, counted, recent) }
+  claim @is_up_to_date(notices, counted, recent, today)
 
   // A draft is kept for as long as it's deserved. Otherwise it's put among the canceled ones.
   claim if old @draft is some(was) and not @deserves(was, notices, counted, recent) {

@@ -3,7 +3,7 @@ import json { Json }
 import time { Date }
 import ./attendance { Attendance }
 import ./family { Family }
-import ./letter { Absence, Letter, LetterId, Mailed }
+import ./letter { Absence, Letter, LetterId, Mailed, tally }
 import ./office { Office }
 import ./refusal { Refusal }
 
@@ -45,39 +45,141 @@ pub fn Record.check_against(self, office: Office) {
   }
 }
 
+// Whether a half day can be held against a child: they were due in school, a register has them
+// absent, they didn't sign in, and it hasn't been excused.
+pub spec fn counts(absence: Absence, attendance: Attendance, office: Office) -> Bool {
+  date = absence.half_day.date
+  office.roster.pupils.get(absence.pupil) is some(pupil)
+    and pupil.is_enrolled_on(date)
+    and office.school.calendar.is_school_day(date)
+    and date <= office.today
+    and attendance.was_away(absence.pupil, absence.half_day)
+    and attendance.word_from_home(absence.pupil, absence.half_day) != :excused
+}
+
+// Whether it's the absence of a child who is in this household, and at the school, today.
+pub spec fn concerns(absence: Absence, household: Str, office: Office) -> Bool {
+  office.roster.pupils.get(absence.pupil) is some(pupil)
+    and pupil.household == household
+    and pupil.is_enrolled_on(office.today)
+}
+
 // Every half day of the year so far that counts toward a letter, by pupil and then in order.
-fn Record.absences(self, office: Office) -> List<Absence> {
+fn absences(attendance: Attendance, office: Office) -> Set<Absence> {
+  claim every absence: Absence { result.has(absence) == counts(absence, attendance, office) }
+
   calendar = office.school.calendar
   half_days = calendar.half_days_through(office.today)
-  var absences = List<Absence>()
+  var counted = Set<Absence>()
   for id, pupil in office.roster.pupils {
-    for half_day in half_days {
-      status = @attendance.status(calendar, pupil, half_day) else continue
-      if status.counts_toward_letters { absences.push(Absence { pupil: id, half_day }) }
+    invariant every absence: Absence {
+      counted.has(absence) == (counts(absence, attendance, office) and not _rest.has(absence.pupil))
+    }
+
+    spec before = counted
+    for at, half_day in half_days {
+      invariant every absence: Absence {
+        counted.has(absence)
+          == (before.has(absence)
+            or (absence.pupil == id
+              and half_days[..at].has(absence.half_day)
+              and counts(absence, attendance, office)))
+      }
+
+      status = attendance.status(calendar, pupil, half_day) else continue
+      if status.counts_toward_letters { counted.add(Absence { pupil: id, half_day }) }
     }
   }
 
-  absences
+  counted
 }
 
-// Applies the school's thresholds: cancels, flags and drafts letters.
-pub fn Record.review_letters(edit self, office: Office) {
-  counted = Set.of(@absences(office))
+// The absences in the rolling window of the children who are still enrolled, by household.
+fn in_window(counted: Set<Absence>, office: Office) -> Map<Text, List<Absence>> {
+  proved require every absence in counted { office.roster.pupils.has(absence.pupil) }
+
+  // Each is listed once, under its own household.
+  spec start = office.school.calendar.window_start(office.today, office.school.window_days)
+  claim every household: Text, absence: Absence {
+    (result.get(household) else []).count_of(absence)
+      == if counted.has(absence)
+          and absence.half_day.date >= start
+          and concerns(absence, household, office) {
+            1
+          } else {
+            0
+          }
+  }
+
   window_start = office.school.calendar.window_start(office.today, office.school.window_days)
   var recent = Map<Text, List<Absence>>()
   for absence in counted {
-    pupil = office.roster.pupil(absence.pupil)
+    invariant every household: Text, seen: Absence {
+      (recent.get(household) else []).count_of(seen)
+        == if counted.has(seen)
+            and not _rest.has(seen)
+            and seen.half_day.date >= start
+            and concerns(seen, household, office) {
+              1
+            } else {
+              0
+            }
+    }
+
+    pupil = office.roster.pupils[absence.pupil]
     if absence.half_day.date >= window_start and pupil.class_on(office.today) is not none {
       recent.get_or_insert(pupil.household, []).push(absence)
     }
   }
 
+  recent
+}
+
+pub spec fn Record.family(self, household: Str) -> Family { @families.get(household) else Family() }
+
+// Applies the school's thresholds: cancels, flags and drafts letters.
+pub fn Record.review_letters(edit self, office: Office) {
+  // Every household is reviewed, against all of the year's absences and its own in the window.
+  spec all = absences(old @attendance, office)
+  spec window = in_window(all, office)
+  claim every id, _ in office.roster.households {
+    @family(id).is_up_to_date(office.school.letters, all, window.get(id) else [], office.today)
+  }
+
+  // No draft is left that cites an excused day, or another household's child.
+  claim every id, _ in office.roster.households {
+    if @family(id).draft is some(draft) {
+      every absence in draft.cited {
+        counts(absence, @attendance, office) and concerns(absence, id, office)
+      }
+    }
+  }
+
+  // No mailing is forgotten, and the attendance is left alone.
+  claim every id: Text { @family(id).has_same_mailings((old self).family(id)) }
+  claim identical(@attendance, old @attendance)
+
+  counted = absences(@attendance, office)
+  recent = in_window(counted, office)
   for id, _ in office.roster.households {
+    invariant every done, _ in office.roster.households {
+      _rest.has(done)
+        or @family(done)
+          .is_up_to_date(office.school.letters, counted, recent.get(done) else [], office.today)
+    }
+
+    invariant every other: Text { @family(other).has_same_mailings((old self).family(other)) }
+
     edit family = @families.get_or_insert(id, Family())
     family.review(office.school.letters, counted, recent.get(id) else [], office.today)
   }
 
   @families.retain((_, family) => family.has_letters())
+
+  // A child can only be at a threshold by having absences in the household's window.
+  prove every id: Text, absence: Absence {
+    if tally(recent.get(id) else [], absence.pupil) > 0 { concerns(absence, id, office) }
+  }
 }
 
 // A letter that's waiting or has been mailed. A canceled one is refused.
