@@ -15,6 +15,8 @@ pub fn read_office(dir: Path, now: LocalTime) -> Office {
 }
 
 pub fn read_record(dir: Path, office: Office) -> Record {
+  claim if succeeds { result.fits(office) }
+
   saved = io.read("{dir}/record.json") catch io.Error { reason: :missing, .. } {
     return Record(office.today)
   }

@@ -152,6 +152,24 @@ test "the sterner letter comes the day after the response period, even for a sib
   })
 }
 
+test "a record that was edited by hand can't hurry the sterner letter" with scenarios {
+  in_school(() => {
+    marks = ["03,am", "03,pm"].map(half_day => "2024-09-{half_day},1A,ana,absent")
+    write_file("more.csv", register_headings + marks.join("\n"))
+    _ = output(2, "morning 1A.csv")
+    _ = output(2, "sent H1-1")
+    expect output(6, "morning more.csv").contains("H1-2  Warning")
+
+    saved = read_file("record.json") else panic("the record was saved")
+    write_file("record.json", saved.replace(`"sent_on":"2024-09-02"`, `"sent_on":"2024-09-03"`))
+    expect_refused(
+      6,
+      each("print", "sent H1-2"),
+      "letter H1-2 has to wait for an earlier one's response period",
+    )
+  })
+}
+
 test "a late note flags a mailed letter every morning, until the family is told" with scenarios {
   in_school(() => {
     _ = output(2, "morning 1A.csv")

@@ -17,9 +17,16 @@ pub Record is Json { is_saved = true }
 
 pub fn Record.new(today: Date) -> Record { Record { updated_on: today, attendance: Attendance() } }
 
+// Time doesn't run backward, and no family is missed by a review of the roster's households.
+pub spec fn Record.fits(self, office: Office) -> Bool {
+  @updated_on <= office.today and every id, _ in @families { office.roster.households.has(id) }
+}
+
 // Refuses a date, a roster or a calendar that would quietly leave part of the record out of
 // account.
 pub fn Record.check_against(self, office: Office) {
+  claim if succeeds { @fits(office) }
+
   if office.today < @updated_on {
     fail Refusal("today can't be {office.today}, since the record was updated on {@updated_on}")
   }
@@ -199,8 +206,43 @@ pub fn Record.letter(self, id: LetterId) -> Letter {
 
 fn no_such_letter(id: LetterId) -> Refusal { Refusal("there's no letter {id}") }
 
+fn too_soon(id: LetterId) -> Refusal {
+  Refusal("letter {id} has to wait for an earlier one's response period")
+}
+
+// What has to be true of any letter that's put on paper for a household.
+pub spec fn Record.may_print(self, household: Str, letter: Letter, office: Office) -> Bool {
+  family = @family(household)
+  family.draft == letter
+    and family.has_had_time(office.today)
+    and (letter.stage == 1
+      or any mailed in family.mailed { mailed.letter.stage == letter.stage - 1 })
+    and every absence in letter.cited {
+      counts(absence, @attendance, office) and concerns(absence, household, office)
+    }
+}
+
 // The drafts with these ids, or all of them if there are no ids.
 pub fn Record.drafts_to_print(self, office: Office, ids: [LetterId]) -> List<(LetterId, Letter)> {
+  proved require @fits(office)
+
+  claim if succeeds {
+    every (id, letter) in result {
+      @may_print(id.household, letter, office)
+        and id.number == letter.number
+        and (ids.is_empty() or ids.has(id))
+    }
+  }
+
+  // No draft that was asked for is quietly left out.
+  claim if succeeds {
+    every household, family in @families {
+      if family.draft is some(draft) and (ids.is_empty() or ids.has(draft.id(household))) {
+        result.has((draft.id(household), draft))
+      }
+    }
+  }
+
   for id in ids {
     if @letter(id) != @families[id.household].draft {
       fail Refusal("letter {id} has already been mailed")
@@ -220,6 +262,9 @@ pub fn Record.drafts_to_print(self, office: Office, ids: [LetterId]) -> List<(Le
       fail Refusal("letter {id} is out of date. Run the morning command first")
     }
 
+    // Only a record that was edited by hand has a draft during a response period.
+    if not family.mailed.all(mailed => mailed.has_period_ended(office.today)) { fail too_soon(id) }
+
     drafts.push((id, draft))
   }
 
@@ -233,7 +278,7 @@ pub fn Record.mark_sent(edit self, id: LetterId, today: Date) -> Mailed {
   if family.draft == letter {
     family.mail_draft(today) catch e {
       match e {
-        :too_soon => fail Refusal("letter {id} has to wait for an earlier one's response period")
+        :too_soon => fail too_soon(id)
         :no_draft => panic("the letter is the family's draft")
       }
     }
