@@ -33,6 +33,12 @@ pub fn change_record<E>(
   office: Office,
   change: fn(edit Record) -> Text fails E,
 ) -> Text {
+  // The record isn't read until the lock is taken, and success means that it was saved, in one go.
+  claim before read_record(_, _) { io.lock returned _ }
+  claim before io.save(_, _) { read_record returned _ }
+  claim io.save.calls.size <= 1
+  claim if succeeds { io.save returned _ }
+
   _lock = io.lock("{dir}/")
   var record = read_record(dir, office)
   output = change(edit record)

@@ -144,14 +144,19 @@ fn in_window(counted: Set<Absence>, office: Office) -> Map<Text, List<Absence>> 
 
 pub spec fn Record.family(self, household: Str) -> Family { @families.get(household) else Family() }
 
+// Whether every household's letters are right for all of the year's absences, and for its own in
+// the window.
+pub spec fn Record.is_reviewed(self, office: Office) -> Bool {
+  counted = absences(@attendance, office)
+  recent = in_window(counted, office)
+  every id, _ in office.roster.households {
+    @family(id).is_up_to_date(office.school.letters, counted, recent.get(id) else [], office.today)
+  }
+}
+
 // Applies the school's thresholds: cancels, flags and drafts letters.
 pub fn Record.review_letters(edit self, office: Office) {
-  // Every household is reviewed, against all of the year's absences and its own in the window.
-  spec all = absences(old @attendance, office)
-  spec window = in_window(all, office)
-  claim every id, _ in office.roster.households {
-    @family(id).is_up_to_date(office.school.letters, all, window.get(id) else [], office.today)
-  }
+  claim @is_reviewed(office)
 
   // No draft is left that cites an excused day, or another household's child.
   claim every id, _ in office.roster.households {
@@ -271,8 +276,31 @@ pub fn Record.drafts_to_print(self, office: Office, ids: [LetterId]) -> List<(Le
   drafts
 }
 
+spec fn Record.changes_only(self, household: Str, before: Record) -> Bool {
+  identical(@attendance, before.attendance)
+    and every other: Text { other == household or @family(other) == before.family(other) }
+}
+
 // Starts a letter's response period. Saying so a second time doesn't start it again.
 pub fn Record.mark_sent(edit self, id: LetterId, today: Date) -> Mailed {
+  spec was = (old self).family(id.household)
+
+  // The draft with this id is recorded as mailed today, once the family has had its time. Any other
+  // id, such as a canceled letter's, changes nothing.
+  claim if was.draft is some(draft) and draft.number == id.number and was.has_had_time(today) {
+    succeeds
+      and @family(id.household).draft is none
+      and @family(id.household).mailed == was.mailed + [Mailed { letter: draft, sent_on: today }]
+  } else {
+    @family(id.household) == was
+  }
+
+  claim if succeeds {
+    @family(id.household).mailed.has(result) and result.letter.number == id.number
+  }
+
+  claim @changes_only(id.household, old self)
+
   letter = @letter(id)
   edit family = @families[id.household]
   if family.draft == letter {
@@ -288,6 +316,21 @@ pub fn Record.mark_sent(edit self, id: LetterId, today: Date) -> Mailed {
 }
 
 pub fn Record.mark_told(edit self, id: LetterId) {
+  spec was = (old self).family(id.household)
+
+  // It clears this letter's flag, and no other's.
+  claim if succeeds {
+    any mailed in @family(id.household).mailed {
+      mailed.letter.number == id.number and not mailed.is_flagged()
+    }
+  }
+
+  claim @family(id.household).mailed.size == was.mailed.size and every i, mailed in was.mailed {
+    mailed.letter.number == id.number or @family(id.household).mailed[i] == mailed
+  }
+
+  claim @changes_only(id.household, old self)
+
   letter = @letter(id)
   edit family = @families[id.household]
   at = family.mailed.find_where(

@@ -14,6 +14,9 @@ type Rows = List<List<Text>>
 
 // `before` is the attendance as it was until this run's files were merged.
 pub fn morning(record: Record, office: Office, before: Attendance) -> Text {
+  // The letters that it lists to mail and to correct take account of all that's been merged.
+  proved require record.is_reviewed(office)
+
   closed = if office.school.calendar.is_school_day(office.today) { "" } else { " (no school)" }
   var sections: List<Text> = ["Attendance on {office.today}{closed}\n"]
   sections.push(section("Missing registers", gap_rows(record, office)))
