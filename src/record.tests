@@ -1,207 +1,285 @@
-// Plays generated weeks of school through the CSV readers and the saved form, and compares the
-// statuses and letters with a plain model. Days are numbered as `sep` numbers them.
-import ./attendance { Decision, Mark, Status }
+// Plays generated weeks of school through the CSV readers, the saved form and the morning's report,
+// and compares the statuses, missing registers, calls and letters with a plain model's.
+import ./attendance { Decision, Mark }
 import ./calendar { HalfDay, Session }
 import ./inbox
-import ./samples { note_headings, office_on, register_headings, sep, sign_in_headings }
-
-table Child | class: Str | home: Str {
-  ana       | "1A"       | "H1"
-  ben       | "3B"       | "H1"
-  cy        | "1A"       | "H2"
+import ./model { Child, Facts, Home, Paper, Slot, is_in_year, is_open, slots }
+import ./report
+import ./roster { Roster }
+import ./samples {
+  households_csv, note_headings, office_on, reasons, register_headings, sep, sign_in_headings,
 }
 
-type DaysAgo = Int where 0 <= it <= 12
+type DaysAgo = Int where -1 <= it <= 12
+type Days = Int where 0 <= it <= 12
+
+table Time  | text: Str | session: Session {
+  morning   | "9:30"    | :am
+  afternoon | "13:30"   | :pm
+}
+
+data MarkRow { child: Child, ago: DaysAgo, session: Session, mark: Mark? }
+data SignInRow { child: Child, ago: DaysAgo, time: Time? }  // With no time, it's void.
+data NoteRow { child: Child, ago: DaysAgo, more: Days, session: Session?, decision: Decision }
 
 type Step =
   | stay_home(Child)  // for the next three days
-  | mark(Child, DaysAgo, Session, Mark)
-  | sign_in(Child, DaysAgo)
-  | note(Child, DaysAgo, DaysAgo, Decision)
-  | wait(DaysAgo)
+  | registers(List<MarkRow>)
+  | sign_ins(List<SignInRow>)
+  | notes(List<NoteRow>)
+  | wait(Days)
+  | afternoon
   | mail_all
   | tell_all
 
-type Slot = (Child, Int, Session)
-
-data Paper {
-  stage: Int,
-  cited: List<Slot>,
-  sent_on: Int = 0,
-  wrong: List<Slot> = [],
-  told: List<Slot> = [],
-}
-
-data Home { draft: Paper? = none, mailed: List<Paper> = [], canceled: Int = 0 }
-
-data Facts {
-  marks: Map<Slot, Mark> = Map(),
-  sign_ins: Set<Slot> = Set(),
-  decisions: Map<Slot, Decision> = Map(),
-}
-
-const response_days = [3, 5, 2]
-
-fn is_open(day: Int) -> Bool { 2 <= day <= 111 and day % 7 >= 2 and not 13 <= day <= 16 }
-
-fn Facts.status(self, slot: Slot) -> Status {
-  mark = @marks.get(slot) else return :unmarked
-  if mark == :present { return :present }
-  if mark == :late or @sign_ins.has(slot) { return :late }
-  if @decisions.get(slot) == :excused { return :excused }
-  if @decisions.get(slot) == :unexcused { :unexcused } else { :unexplained }
-}
-
-fn Facts.counts(self, slot: Slot) -> Bool { @status(slot) is :unexcused | :unexplained }
-
-fn slots(days: [Int]) -> List<Slot> {
-  var all = List<Slot>()
-  for child in Child.all {
-    for day in days { all += [(child, day, :am), (child, day, :pm)] }
-  }
-
-  all
-}
-
-fn is_over(child: Child, absences: [Slot], stage: Int) -> Bool {
-  absences.count(slot => slot.0 == child) >= 2 * stage
-}
-
-fn Paper.stands(self) -> Bool {
-  Child.all.any(child => is_over(child, @cited.filter(slot => not @wrong.has(slot)), @stage))
-}
-
-fn Paper.needs_call(self) -> Bool { not @wrong.all(slot => @told.has(slot)) }
-
-fn Home.stage(self) -> Int {
-  @mailed.filter(paper => paper.stands()).map(paper => paper.stage).max() else 0
-}
-
-fn Home.review(edit self, facts: Facts, recent: [Slot], today: Int) {
-  for edit paper in @mailed {
-    if paper.stands() or paper.needs_call() {
-      paper.wrong = paper.cited.filter(slot => not facts.counts(slot))
-    }
-  }
-
-  next = @stage() + 1
-  if @draft is some(paper) {
-    if paper.stage == next
-        and paper.cited.all(slot => facts.counts(slot) and is_over(slot.0, recent, next)) {
-      return
-    }
-
-    @draft = none
-    @canceled += 1
-  }
-
-  cited = recent.filter(slot => is_over(slot.0, recent, next))
-  is_waiting = @mailed.any(paper => today <= paper.sent_on + response_days[paper.stage - 1])
-  if next <= 3 and cited.size > 0 and not is_waiting { @draft = Paper { stage: next, cited } }
-}
-
-fn Paper.matches(self, letter: Letter) -> Bool {
-  letter.stage == @stage
-    and letter.cited == @cited.map(((child, day, session)) => Absence {
-      pupil: child.name,
-      half_day: HalfDay { date: sep(day), session },
-    })
-}
-
 // The program's state beside the model's.
-data Trial { record: Record, office: Office, today: Int, facts: Facts, homes: Map<Text, Home> }
+data Trial { record: Record, office: Office, facts: Facts, homes: List<Home> }
 
-fn Trial.hand_in(edit self, text: Str) { inbox.merge(edit @record.attendance, @office, "in", text) }
+// A line of a file, and whether the model accepts it.
+type Line = (Text, Bool)
 
-fn Trial.mark(edit self, child: Child, day: Int, session: Session, mark: Mark) {
-  if not is_open(day) { return }
-  @facts.marks[(child, day, session)] = mark
-  @hand_in("{register_headings}{sep(day)},{session.name},{child.class},{child.name},{mark.name}")
+// Each bad line has to be refused. The office then hands in the file without them.
+fn Trial.hand_in(edit self, headings: Str, lines: [Line]) {
+  var unsaved = copy @record.attendance
+  all = headings + lines.map(line => line.0).join("\n")
+  expect reasons(() => inbox.merge(edit unsaved, @office, "in", all)).size
+    == lines.count(line => not line.1)
+
+  good = headings + lines.filter(line => line.1).map(line => line.0).join("\n")
+  inbox.merge(edit @record.attendance, @office, "in", good)
+}
+
+fn Trial.has_come(self, day: Int) -> Bool { is_open(day) and day <= @facts.today }
+
+fn Trial.hand_in_registers(edit self, rows: [MarkRow]) {
+  var lines = List<Line>(), given = Map<Slot, Mark>()
+  for row in rows {
+    day = @facts.today - row.ago
+    start = "{sep(day)},{row.session.name},{row.child.class},{row.child.name}"
+    if row.mark is some(mark) {
+      is_good = @has_come(day) and given.get_or_insert((row.child, day, row.session), mark) == mark
+      lines.push(("{start},{mark.name}", is_good))
+    } else {
+      lines.push(("{start},", true))
+    }
+  }
+
+  for slot, mark in given { @facts.marks[slot] = mark }
+  @hand_in(register_headings, lines)
+}
+
+fn Trial.hand_in_sign_ins(edit self, rows: [SignInRow]) {
+  var lines = List<Line>()
+  for row in rows {
+    day = @facts.today - row.ago
+    lines.push(("{sep(day)},{row.child.name},{row.time?.text else "void"}", @has_come(day)))
+    if not @has_come(day) { continue }
+    match row.time {
+      some(when) => { @facts.sign_ins.add((row.child, day, when.session)) }
+      none => @facts.sign_ins.retain(slot => slot.0 != row.child or slot.1 != day)
+    }
+  }
+
+  @hand_in(sign_in_headings, lines)
+}
+
+fn Trial.hand_in_notes(edit self, rows: [NoteRow]) {
+  var lines = List<Line>()
+  for row in rows {
+    days = List.filled_by(row.more + 1, i => @facts.today - row.ago + i)
+    is_good = days.all(is_in_year) and days.any(is_open)
+    dates = "{sep(days[0])},{sep(days[row.more])}"
+    lines.push(
+      ("{row.child.name},{dates},{row.session?.name else ""},{row.decision.name},why", is_good)
+    )
+    for slot in slots(days) {
+      if is_good and slot.0 == row.child and (row.session is none or row.session == slot.2) {
+        @facts.decisions[slot] = row.decision
+      }
+    }
+  }
+
+  @hand_in(note_headings, lines)
+}
+
+fn Trial.move_clock(edit self, days: Int, session: Session) {
+  @facts.today += days
+  @facts.session = session
+  @office.today = sep(@facts.today)
+  @office.session = session
 }
 
 fn Trial.perform(edit self, step: Step) {
   match step {
     :stay_home(child) => for _ in 0..3 {
-      @perform(:wait(1))
-      for session in Session.all { @mark(child, @today, session, :absent) }
+      @move_clock(1, :pm)
+      @hand_in_registers(Session.all.map(session => MarkRow {
+        child,
+        ago: 0,
+        session,
+        mark: :absent,
+      }))
     }
-    :mark(child, ago, session, mark) => @mark(child, @today - ago, session, mark)
-    :sign_in(child, ago) => if is_open(@today - ago) {
-      @facts.sign_ins.add((child, @today - ago, :am))
-      @hand_in("{sign_in_headings}{sep(@today - ago)},{child.name},09:30")
-    }
-    :note(child, one, other, decision) => {
-      (from, to) = (@today - max(one, other), @today - min(one, other))
-      if not is_open(from) or to > 111 { return }
-      for day in from..=to {
-        for session in Session.all { @facts.decisions[(child, day, session)] = decision }
-      }
-
-      @hand_in("{note_headings}{child.name},{sep(from)},{sep(to)},,{decision.name},why")
-    }
-    :wait(days) => {
-      @today += days
-      @office.today = sep(@today)
-    }
-    :mail_all => for id in @homes.keys() {
-      edit home = @homes[id]
+    :registers(rows) => @hand_in_registers(rows)
+    :sign_ins(rows) => @hand_in_sign_ins(rows)
+    :notes(rows) => @hand_in_notes(rows)
+    :wait(days) => if days > 0 { @move_clock(days, :am) }
+    :afternoon => @move_clock(0, :pm)
+    :mail_all => for edit home in @homes {
       paper = home.draft.take() else continue
-      home.mailed.push(Paper { ..paper, sent_on: @today })
-      _ = @record.mark_sent(
-        LetterId { household: id, number: home.mailed.size + home.canceled },
-        sep(@today),
-      )
+      home.mailed.push(Paper { ..paper, sent_on: @facts.today })
+      _ = @record.mark_sent(id_of(home.id, paper), @office.today)
     }
-    :tell_all => for id in @homes.keys() {
-      for i, edit paper in @homes[id].mailed {
+    :tell_all => for edit home in @homes {
+      for edit paper in home.mailed {
         if not paper.needs_call() { continue }
         paper.told = paper.wrong
-        @record.mark_told(@record.families[id].mailed[i].letter.id(id))
+        @record.mark_told(id_of(home.id, paper))
       }
     }
   }
 }
 
-fn Trial.review_and_compare(edit self) {
-  @record.review_letters(@office)
-  @record = json.decode_saved<Record>(json.encode(@record))
+fn id_of(household: Str, paper: Paper) -> LetterId { LetterId { household, number: paper.number } }
 
-  window = slots(List.filled_by(@today + 1, day => day).filter(is_open).last_items(10))
-  for (child, day, session) in window {
-    pupil = @office.roster.pupil(child.name)
-    expect @record.attendance.status(@office.school.calendar, pupil, HalfDay {
-      date: sep(day),
-      session,
-    }) == @facts.status((child, day, session))
+fn absence_at(slot: Slot) -> Absence {
+  Absence { pupil: slot.0.name, half_day: HalfDay { date: sep(slot.1), session: slot.2 } }
+}
+
+fn is_same(paper: Paper, letter: Letter) -> Bool {
+  letter.number == paper.number
+    and letter.stage == paper.stage
+    and letter.cited == paper.cited.map(absence_at)
+}
+
+fn Trial.compare_record(self) {
+  for slot in slots(List.filled_by(14, i => @facts.today + 1 - i)) {
+    pupil = @office.roster.pupil(slot.0.name)
+    expect @record.attendance.status(@office.school.calendar, pupil, absence_at(slot).half_day)
+      == @facts.status(slot)
   }
 
-  for id in @homes.keys() {
-    edit home = @homes[id]
-    home.review(@facts, window.filter(slot => slot.0.home == id and @facts.counts(slot)), @today)
-
-    family = @record.families.get(id) else Family()
-    expect family.stage() == home.stage() and family.canceled.size == home.canceled
+  for home in @homes {
+    family = @record.families.get(home.id) else Family()
+    expect family.stage() == home.stage() and family.canceled.size == home.canceled_on.size
     expect (family.draft is none) == (home.draft is none) and family.mailed.size == home.mailed.size
-    if home.draft is some(paper) and family.draft is some(letter) { expect paper.matches(letter) }
+    if home.draft is some(paper) and family.draft is some(letter) { expect is_same(paper, letter) }
     for i, paper in home.mailed {
-      expect paper.matches(family.mailed[i].letter)
-        and family.mailed[i].is_flagged() == paper.needs_call()
+      expect is_same(paper, family.mailed[i].letter)
+      expect family.mailed[i].corrected == paper.wrong.map(absence_at)
+      expect family.mailed[i].is_flagged() == paper.needs_call()
     }
   }
+}
+
+// Runs the morning's review in both. `before` is the trial as it was until the files were merged.
+fn Trial.morning(edit self, before: Trial) {
+  for edit home in @homes { home.review(@facts) }
+  @record.review_letters(@office)
+  printed = report.morning(@record, @office, before.record.attendance)
+
+  expect rows_under(printed, "Missing registers") == missing_rows(@facts)
+  expect rows_under(printed, "Unaccounted for").map(row => (row[0], row[2])).sorted()
+    == call_rows(@facts)
+  expect rows_under(printed, "Corrections made") == correction_rows(before.facts, @facts)
+
+  var canceled = List<Text>(), flagged = List<(Text, Bool)>(), drafts = List<Text>()
+  for home in @homes {
+    for number, day in home.canceled_on {
+      if day == @facts.today { canceled.push("{home.id}-{number}") }
+    }
+
+    for paper in home.mailed {
+      if paper.needs_call() { flagged.push(("{home.id}-{paper.number}", paper.stands())) }
+    }
+
+    if home.draft is some(paper) { drafts.push("{home.id}-{paper.number}") }
+  }
+
+  expect rows_under(printed, "Letters canceled").map(row => row[0]).sorted() == canceled.sorted()
+  expect rows_under(printed, "Mailed letters")
+      .map(row => (row[0], row[4].starts_with("still stands")))
+      .sorted()
+    == flagged.sorted()
+  expect rows_under(printed, "Letters to mail").map(row => row[0]).sorted() == drafts
+  expect @record.drafts_to_print(@office, []).map(((id, _)) => "{id}").sorted() == drafts
+}
+
+type Rows = List<List<Text>>
+
+// The cells of one of the report's tables, which have two or more spaces between them.
+fn rows_under(printed: Str, heading: Str) -> Rows {
+  section = printed.split_text("\n\n").first_where(part => part.starts_with(heading))
+    else panic("the report has every section")
+  section.lines()[1..].map(
+    line => line.split_text("  ").filter(cell => not cell.is_blank()).map(cell => "{cell.trim()}")
+  )
+}
+
+fn labels(children: [Child]) -> Text {
+  children.map(child => "{child.name} ({child.name})").join(", ")
+}
+
+fn missing_rows(facts: Facts) -> Rows {
+  var rows = Rows()
+  for day in facts.school_days() {
+    for session in Session.all {
+      if day == facts.today and session == :pm and facts.session == :am { continue }
+      for class in ["1A", "3B"] {
+        children = Child.all.filter(child => child.class == class)
+        left_out = children.filter(child => not facts.marks.has((child, day, session)))
+        if left_out.is_empty() { continue }
+        problem = if left_out == children {
+          "not handed in"
+        } else {
+          "no mark for {labels(left_out)}"
+        }
+
+        rows.push(["{sep(day)} {session.name}", class, problem])
+      }
+    }
+  }
+
+  rows
+}
+
+fn call_rows(facts: Facts) -> List<(Text, Text)> {
+  var rows = List<(Text, Text)>()
+  for (home, parent) in [("H1", "Rosa Diaz"), ("H2", "Sam Okafor")] {
+    children = Child.all.filter(child => child.home == home and facts.needs_call(child))
+    if not children.is_empty() { rows.push(("{parent} ({home})", labels(children))) }
+  }
+
+  rows
+}
+
+fn correction_rows(before: Facts, after: Facts) -> Rows {
+  var rows = Rows()
+  for slot in slots(after.school_days()) {
+    (some(was), some(now)) = (before.status(slot), after.status(slot)) else continue
+    if was == :unmarked or was == now { continue }
+    rows.push([labels([slot.0]), "{sep(slot.1)} {slot.2.name}", "was {was.name}, now {now.name}"])
+  }
+
+  rows
 }
 
 fn play(steps: [Step]) -> Record {
+  pupils = Child.all.map(child => "{child.name},{child.name},{child.home},{child.class},,")
+  roster = Roster.parse(households_csv, "pupil,name,household,class,from,to\n" + pupils.join("\n"))
   var trial = Trial {
     record: Record(sep(1)),
-    office: office_on(1),
-    today: 1,
+    office: Office { ..office_on(1), roster, session: :am },
     facts: Facts {},
-    homes: Map.of_pairs([("H1", Home {}), ("H2", Home {})]),
+    homes: [Home { id: "H1" }, Home { id: "H2" }],
   }
 
   for step in steps {
+    before = copy trial
     trial.perform(step)
-    trial.review_and_compare()
+    trial.morning(before)
+    trial.record = json.decode_saved<Record>(json.encode(trial.record))
+    trial.compare_record()
   }
 
   trial.record
@@ -224,7 +302,7 @@ test "a family that never responds reaches the last letter" {
   expect play(climb).families["H1"].stage() == 3
 }
 
-test "statuses and letters match a plain model" (head: Head, steps: List<Step>) {
+test "the record and the report match a plain model" (head: Head, steps: List<Step>) {
   set_time_limit(120s)
   _ = play(climb[..head] + steps)
 }
