@@ -4,33 +4,55 @@
 import ./attendance { Decision, Mark, Status }
 import ./calendar { Session }
 
-pub table Child | class: Str | home: Str {
-  ana           | "1A"       | "H1"
-  ben           | "3B"       | "H1"
-  cy            | "1A"       | "H2"
-}
-
+pub type Child = ana | ben | cy
 pub type Slot = (Child, Int, Session)
+
+// From this day until their next move, a child is in this class, or isn't enrolled.
+pub data Move { day: Int, class: Text? }
+
+pub data Rule { half_days: Int, response_days: Int }
 
 pub data Facts {
   today: Int = 1,
   session: Session = :am,
+  closed: List<Int> = [13, 16],
+  window_days: Int = 10,
+  rules: List<Rule> = [
+    Rule { half_days: 2, response_days: 3 },
+    Rule { half_days: 4, response_days: 5 },
+    Rule { half_days: 6, response_days: 2 },
+  ],
+  homes: Map<Child, Text> = Map.of_pairs([(Child.ana, "H1"), (Child.ben, "H1"), (Child.cy, "H2")]),
+  moves: Map<Child, List<Move>> = Map.of(Child.all, child => (child, [first_move(child)])),
   marks: Map<Slot, Mark> = Map(),
   sign_ins: Set<Slot> = Set(),
   decisions: Map<Slot, Decision> = Map(),
 }
 
-const response_days = [3, 5, 2]
+fn first_move(child: Child) -> Move {
+  Move { day: 0, class: if child == :ben { "3B" } else { "1A" } }
+}
 
 pub fn is_in_year(day: Int) -> Bool { 2 <= day <= 111 }
-pub fn is_open(day: Int) -> Bool { is_in_year(day) and day % 7 >= 2 and not 13 <= day <= 16 }
+
+fn Facts.is_open(self, day: Int) -> Bool {
+  is_in_year(day) and day % 7 >= 2 and not @closed.has(day)
+}
 
 pub fn Facts.school_days(self) -> List<Int> {
-  List.filled_by(@today + 1, day => day).filter(is_open)
+  List.filled_by(@today + 1, day => day).filter(day => @is_open(day))
+}
+
+pub fn Facts.class(self, child: Child, day: Int) -> Text? {
+  (try @moves[child].last_where(move => move.day <= day)).class
+}
+
+pub fn Facts.is_due(self, child: Child, day: Int) -> Bool {
+  @is_open(day) and @class(child, day) is not none
 }
 
 pub fn Facts.status(self, slot: Slot) -> Status? {
-  if not is_open(slot.1) { return none }
+  if not @is_due(slot.0, slot.1) { return none }
   mark = @marks.get(slot) else return :unmarked
   if mark == :present { return :present }
   if mark == :late or @sign_ins.has(slot) { return :late }
@@ -59,18 +81,19 @@ pub fn slots(days: [Int]) -> List<Slot> {
 pub data Paper {
   number: Int,
   stage: Int,
+  rule: Rule,
   cited: List<Slot>,
   sent_on: Int = 0,
   wrong: List<Slot> = [],
   told: List<Slot> = [],
 }
 
-fn is_over(child: Child, absences: [Slot], stage: Int) -> Bool {
-  absences.count(slot => slot.0 == child) >= 2 * stage
+fn is_over(child: Child, absences: [Slot], rule: Rule) -> Bool {
+  absences.count(slot => slot.0 == child) >= rule.half_days
 }
 
 pub fn Paper.stands(self) -> Bool {
-  Child.all.any(child => is_over(child, @cited.filter(slot => not @wrong.has(slot)), @stage))
+  Child.all.any(child => is_over(child, @cited.filter(slot => not @wrong.has(slot)), @rule))
 }
 
 pub fn Paper.needs_call(self) -> Bool { not @wrong.all(slot => @told.has(slot)) }
@@ -93,12 +116,16 @@ pub fn Home.review(edit self, facts: Facts) {
     }
   }
 
-  recent = slots(facts.school_days().last_items(10))
-    .filter(slot => slot.0.home == @id and facts.counts(slot))
+  children = Child.all.filter(
+    child => facts.homes[child] == @id and facts.class(child, facts.today) is not none
+  )
+  recent = slots(facts.school_days().last_items(facts.window_days))
+    .filter(slot => children.has(slot.0) and facts.counts(slot))
   next = @stage() + 1
   if @draft is some(paper) {
     if paper.stage == next
-        and paper.cited.all(slot => facts.counts(slot) and is_over(slot.0, recent, next)) {
+        and facts.rules.get(next - 1) == paper.rule
+        and paper.cited.all(slot => facts.counts(slot) and is_over(slot.0, recent, paper.rule)) {
       return
     }
 
@@ -106,9 +133,10 @@ pub fn Home.review(edit self, facts: Facts) {
     @draft = none
   }
 
-  cited = recent.filter(slot => is_over(slot.0, recent, next))
-  is_waiting = @mailed.any(paper => facts.today <= paper.sent_on + response_days[paper.stage - 1])
-  if next <= 3 and cited.size > 0 and not is_waiting {
-    @draft = Paper { number: @mailed.size + @canceled_on.size + 1, stage: next, cited }
+  rule = facts.rules.get(next - 1) else return
+  cited = recent.filter(slot => is_over(slot.0, recent, rule))
+  is_waiting = @mailed.any(paper => facts.today <= paper.sent_on + paper.rule.response_days)
+  if cited.size > 0 and not is_waiting {
+    @draft = Paper { number: @mailed.size + @canceled_on.size + 1, stage: next, rule, cited }
   }
 }

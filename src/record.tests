@@ -3,11 +3,12 @@
 import ./attendance { Decision, Mark }
 import ./calendar { HalfDay, Session }
 import ./inbox
-import ./model { Child, Facts, Home, Paper, Slot, is_in_year, is_open, slots }
+import ./model { Child, Facts, Home, Move, Paper, Rule, Slot, is_in_year, slots }
 import ./report
 import ./roster { Roster }
+import ./school { School }
 import ./samples {
-  households_csv, note_headings, office_on, reasons, register_headings, sep, sign_in_headings,
+  households_csv, note_headings, reasons, register_headings, sep, sign_in_headings,
 }
 
 type DaysAgo = Int where -1 <= it <= 12
@@ -31,6 +32,76 @@ type Step =
   | afternoon
   | mail_all
   | tell_all
+  | edit_files(Edit)
+
+type Few = Int where 1 <= it <= 6
+
+// A change to pupils.csv or school.json, which no review follows until a later step.
+type Edit =
+  | move_class(Child, DaysAgo, is_older: Bool)  // or come back to school
+  | leave(Child, DaysAgo)
+  | move_house(Child)
+  | close_or_reopen(DaysAgo)
+  | set_window(Days)
+  | set_letter(at: Few, half_days: Few, response_days: Few)
+  | drop_last_letter
+
+fn Facts.move(edit self, child: Child, ago: Int, class: Text?) {
+  day = max(@today - ago, 1)
+  @moves[child].retain(move => move.day < day)
+  @moves[child].push(Move { day, class })
+}
+
+fn Facts.apply(edit self, change: Edit) {
+  match change {
+    :move_class(child, ago, is_older) => @move(child, ago, if is_older { "3B" } else { "1A" })
+    :leave(child, ago) => @move(child, ago, none)
+    :move_house(child) => @homes[child] = if @homes[child] == "H1" { "H2" } else { "H1" }
+    :close_or_reopen(ago) => match @closed.find(@today - ago) {
+      some(at) => { _ = @closed.remove(at) }
+      none => @closed.push(@today - ago)
+    }
+    :set_window(days) => @window_days = days + 1
+    :set_letter(at, half_days, response_days) => {
+      rule = Rule { half_days, response_days }
+      if at > @rules.size { @rules.push(rule) } else { @rules[at - 1] = rule }
+      @rules.sort_by(other => other.half_days)
+    }
+    :drop_last_letter => { _ = @rules.pop() }
+  }
+}
+
+// Writes out the school's files, and has the program read them.
+fn Facts.office(self) -> Office {
+  var pupils = "pupil,name,household,class,from,to\n"
+  for child, moves in @moves {
+    for i, move in moves {
+      class = move.class else continue
+      to = moves.get(i + 1).map(next => "{sep(next.day - 1)}") else ""
+      pupils += "{child.name},{child.name},{@homes[child]},{class},{sep(move.day)},{to}\n"
+    }
+  }
+
+  closed = @closed.map(day => span_json(day, day))
+  letters = @rules.map(rule => """
+    \{"title": "Notice", "text": "", "half_days": {rule.half_days}, "response_days": {rule.response_days}}
+    """)
+  settings = """
+    \{
+      "name": "Maple", "phone": "1", "morning_ends": "12:00", "window_days": {@window_days},
+      "calendar": \{"year": {span_json(2, 111)}, "closed": [{closed.join(", ")}]},
+      "letters": [{letters.join(", ")}]
+    }
+    """
+  Office {
+    school: School.parse(settings),
+    roster: Roster.parse(households_csv, pupils),
+    today: sep(@today),
+    session: @session,
+  }
+}
+
+fn span_json(from: Int, to: Int) -> Text { "\{\"from\": \"{sep(from)}\", \"to\": \"{sep(to)}\"}" }
 
 // The program's state beside the model's.
 data Trial { record: Record, office: Office, facts: Facts, homes: List<Home> }
@@ -49,15 +120,19 @@ fn Trial.hand_in(edit self, headings: Str, lines: [Line]) {
   inbox.merge(edit @record.attendance, @office, "in", good)
 }
 
-fn Trial.has_come(self, day: Int) -> Bool { is_open(day) and day <= @facts.today }
+fn Trial.was_due(self, child: Child, day: Int) -> Bool {
+  @facts.is_due(child, day) and day <= @facts.today
+}
 
 fn Trial.hand_in_registers(edit self, rows: [MarkRow]) {
   var lines = List<Line>(), given = Map<Slot, Mark>()
   for row in rows {
     day = @facts.today - row.ago
-    start = "{sep(day)},{row.session.name},{row.child.class},{row.child.name}"
+    class = @facts.class(row.child, day) else "1A"
+    start = "{sep(day)},{row.session.name},{class},{row.child.name}"
     if row.mark is some(mark) {
-      is_good = @has_come(day) and given.get_or_insert((row.child, day, row.session), mark) == mark
+      is_good = @was_due(row.child, day)
+        and given.get_or_insert((row.child, day, row.session), mark) == mark
       lines.push(("{start},{mark.name}", is_good))
     } else {
       lines.push(("{start},", true))
@@ -72,8 +147,10 @@ fn Trial.hand_in_sign_ins(edit self, rows: [SignInRow]) {
   var lines = List<Line>()
   for row in rows {
     day = @facts.today - row.ago
-    lines.push(("{sep(day)},{row.child.name},{row.time?.text else "void"}", @has_come(day)))
-    if not @has_come(day) { continue }
+    lines.push(
+      ("{sep(day)},{row.child.name},{row.time?.text else "void"}", @was_due(row.child, day))
+    )
+    if not @was_due(row.child, day) { continue }
     match row.time {
       some(when) => { @facts.sign_ins.add((row.child, day, when.session)) }
       none => @facts.sign_ins.retain(slot => slot.0 != row.child or slot.1 != day)
@@ -87,7 +164,7 @@ fn Trial.hand_in_notes(edit self, rows: [NoteRow]) {
   var lines = List<Line>()
   for row in rows {
     days = List.filled_by(row.more + 1, i => @facts.today - row.ago + i)
-    is_good = days.all(is_in_year) and days.any(is_open)
+    is_good = days.all(is_in_year) and days.any(day => @facts.is_due(row.child, day))
     dates = "{sep(days[0])},{sep(days[row.more])}"
     lines.push(
       ("{row.child.name},{dates},{row.session?.name else ""},{row.decision.name},why", is_good)
@@ -136,6 +213,10 @@ fn Trial.perform(edit self, step: Step) {
         paper.told = paper.wrong
         @record.mark_told(id_of(home.id, paper))
       }
+    }
+    :edit_files(change) => {
+      @facts.apply(change)
+      @office = @facts.office()
     }
   }
 }
@@ -202,7 +283,24 @@ fn Trial.morning(edit self, before: Trial) {
       .sorted()
     == flagged.sorted()
   expect rows_under(printed, "Letters to mail").map(row => row[0]).sorted() == drafts
-  expect @record.drafts_to_print(@office, []).map(((id, _)) => "{id}").sorted() == drafts
+}
+
+// Every draft prints, unless the next review would cancel one of them.
+fn Trial.compare_printing(self) {
+  var drafts = List<Text>(), is_stale = false
+  for home in @homes {
+    paper = home.draft else continue
+    drafts.push("{home.id}-{paper.number}")
+    var reviewed = copy home
+    reviewed.review(@facts)
+    if reviewed.draft != paper { is_stale = true }
+  }
+
+  if is_stale {
+    expect @record.drafts_to_print(@office, []) fails Refusal { .. }
+  } else {
+    expect @record.drafts_to_print(@office, []).map(((id, _)) => "{id}").sorted() == drafts
+  }
 }
 
 type Rows = List<List<Text>>
@@ -226,7 +324,7 @@ fn missing_rows(facts: Facts) -> Rows {
     for session in Session.all {
       if day == facts.today and session == :pm and facts.session == :am { continue }
       for class in ["1A", "3B"] {
-        children = Child.all.filter(child => child.class == class)
+        children = Child.all.filter(child => facts.class(child, day) == class)
         left_out = children.filter(child => not facts.marks.has((child, day, session)))
         if left_out.is_empty() { continue }
         problem = if left_out == children {
@@ -246,7 +344,7 @@ fn missing_rows(facts: Facts) -> Rows {
 fn call_rows(facts: Facts) -> List<(Text, Text)> {
   var rows = List<(Text, Text)>()
   for (home, parent) in [("H1", "Rosa Diaz"), ("H2", "Sam Okafor")] {
-    children = Child.all.filter(child => child.home == home and facts.needs_call(child))
+    children = Child.all.filter(child => facts.homes[child] == home and facts.needs_call(child))
     if not children.is_empty() { rows.push(("{parent} ({home})", labels(children))) }
   }
 
@@ -265,11 +363,9 @@ fn correction_rows(before: Facts, after: Facts) -> Rows {
 }
 
 fn play(steps: [Step]) -> Record {
-  pupils = Child.all.map(child => "{child.name},{child.name},{child.home},{child.class},,")
-  roster = Roster.parse(households_csv, "pupil,name,household,class,from,to\n" + pupils.join("\n"))
   var trial = Trial {
     record: Record(sep(1)),
-    office: Office { ..office_on(1), roster, session: :am },
+    office: Facts {}.office(),
     facts: Facts {},
     homes: [Home { id: "H1" }, Home { id: "H2" }],
   }
@@ -277,9 +373,11 @@ fn play(steps: [Step]) -> Record {
   for step in steps {
     before = copy trial
     trial.perform(step)
-    trial.morning(before)
+    if step is not :edit_files(_) { trial.morning(before) }
     trial.record = json.decode_saved<Record>(json.encode(trial.record))
+    trial.record.check_against(trial.office)
     trial.compare_record()
+    trial.compare_printing()
   }
 
   trial.record
@@ -305,4 +403,28 @@ test "a family that never responds reaches the last letter" {
 test "the record and the report match a plain model" (head: Head, steps: List<Step>) {
   set_time_limit(120s)
   _ = play(climb[..head] + steps)
+}
+
+// Generated steps seldom pile up on one child's day, which is what decides a call.
+test "so does the call list, whatever comes in about a child today" {
+  marks: List<Mark?> = [none, :present, :late, :absent]
+  _ = play([
+    :wait(1),
+    :registers([
+      MarkRow { child: :ana, ago: 0, session: :am, mark: each(marks) },
+      MarkRow { child: :ana, ago: 0, session: :pm, mark: each(marks) },
+    ]),
+    :sign_ins([
+      SignInRow { child: :ana, ago: 0, time: each(none, some(Time.morning), some(Time.afternoon)) },
+    ]),
+    :notes([
+      NoteRow {
+        child: :ana,
+        ago: 0,
+        more: 0,
+        session: each(none, some(Session.am), some(Session.pm)),
+        decision: each(Decision.all),
+      },
+    ]),
+  ])
 }
