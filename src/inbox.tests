@@ -86,6 +86,11 @@ test "a file of no known kind is refused" {
     == [`in.csv: a register needs a "mark" column, sign-ins a "time" and notes a "decision"`]
 }
 
+test "a file with two columns of one name is refused" {
+  expect reasons(() => { _ = merged(["date,pupil,time,Time\n"]) })
+    == ["in.csv: line 1: two columns have the same name"]
+}
+
 test "a damaged file is merged or refused, with no crash" (position: u16, new_byte: u8?) {
   for text in [
     register_headings + "2024-09-10,am,1A,ana,absent\n",

@@ -7,8 +7,8 @@ import ./samples {
 }
 
 // On the first Monday, class 1A's registers have Ana absent all day, and Cy until she signs in.
-fn in_school(scene: fn()) {
-  scenarios.run(main, autostart: false, () => {
+fn in_school(settings: [Str] = [], scene: fn()) {
+  scenarios.run(main, autostart: false, settings: settings, () => {
     write_file("school.json", school_json)
     write_file("households.csv", households_csv)
     write_file("pupils.csv", pupils_csv)
@@ -187,10 +187,33 @@ test "a late note flags a mailed letter every morning, until the family is told"
   })
 }
 
+test "a partly corrected letter still stands, and `told` clears just the letters that it names"
+    with scenarios {
+  in_school(() => {
+    write_file(
+      "more.csv",
+      register_headings + "2024-09-03,am,1A,ana,absent\n2024-09-03,am,1A,cy,absent",
+    )
+    write_file("both.csv", sign_in_headings + "2024-09-03,ana,09:20\n2024-09-03,cy,09:20")
+    _ = output(3, "morning 1A.csv more.csv")
+    _ = output(3, "sent H1-1 H2-1")
+    _ = output(4, "morning both.csv")
+    expect output(4, "household H1")
+      .ends_with("still stands; wrong about Ana Diaz on 2024-09-03 am; family not yet told\n")
+
+    (ids, is_first_left) = each(("H2-1", true), ("H1-1 H2-1", false))
+    _ = output(4, "told {ids}")
+    expect output(4, "morning").contains("H1-1") == is_first_left
+    expect not output(4, "morning").contains("H2-1")
+  })
+}
+
 test "a canceled or unknown letter can't be sent" with scenarios {
   in_school(() => {
     _ = output(2, "morning 1A.csv")
     expect_refused(2, "sent H1-1 H1-2", "there's no letter H1-2")
+    expect_refused(2, "sent H3-1", "there's no letter H3-1")
+    expect output(2, "household H3") == "Letters to Lee Park (H3), who is at stage 0: none\n"
     expect run_command(on(2, "sent H1")).exit_code == 2
 
     _ = output(3, "morning note.csv")
@@ -236,6 +259,35 @@ test "a printed letter gives the dates, the school's words and the time to respo
   })
 }
 
+test "a sterner letter names every child at its threshold, and promises its own period"
+    with scenarios {
+  in_school(() => {
+    marks = ["03,am", "03,pm", "04,am", "04,pm"].map(
+      half_day => "2024-09-{half_day},1A,ana,absent\n2024-09-{half_day},3B,ben,absent"
+    )
+    write_file("more.csv", register_headings + marks.join("\n"))
+    _ = output(2, "morning 1A.csv")
+    _ = output(2, "sent H1-1")
+    _ = output(6, "morning more.csv")
+
+    page = output(6, "print")
+    expect page.contains("Warning (H1-2)") and page.contains("Please respond within 5 days.")
+    expect page.contains("Ana Diaz missed 6 half days")
+      and page.contains("Ben Diaz missed 4 half days")
+    expect output(6, "sent H1-2") == "H1-2: mailed on 2024-09-06, response due by 2024-09-11\n"
+  })
+}
+
+test "a home with no phone, a hyphen in its id and control characters in its name is still reached"
+    with scenarios {
+  in_school(() => {
+    write_file("households.csv", households_csv + "\nH-4,Jo\u{1b}[2J,,Elm\u{c}St")
+    write_file("pupils.csv", pupils_csv.replace("H1", "H-4"))
+    expect output(2, "morning 1A.csv").contains("Jo\u{fffd}[2J (H-4)     no phone  Ana Diaz (ana)")
+    expect output(2, "print H-4-1").contains("Jo\u{fffd}[2J\nElm\u{fffd}St\n")
+  })
+}
+
 test "each household's letter has its own page, and only letters still to mail print"
     with scenarios {
   in_school(() => {
@@ -274,6 +326,29 @@ test "by the clock, today's afternoon registers aren't missing until the morning
 
     scenarios.move_clock(1m)
     expect run_command("morning").stdout.contains("{missing}\n  2024-09-03 pm  1A  not handed in")
+  })
+}
+
+test "the date and the end of the morning are the school's own" with scenarios {
+  in_school(settings: ["TZ=EST5"], () => {
+    write_file("school.json", school_json.replace("12:00", "12:30"))
+    scenarios.move_clock(sep(2).start_of_day() + 17h + 29m - Clock.now())
+    expect not run_command("morning").stdout.contains("2024-09-02 pm")
+
+    scenarios.move_clock(1m)
+    expect run_command("morning").stdout.contains("2024-09-02 pm  1A  not handed in")
+
+    // It's already the 3rd in UTC. Working as of tomorrow could end a response period early.
+    scenarios.move_clock(11h)
+    expect_refused(3, "morning", "--today 2024-09-03 is in the future")
+  })
+}
+
+test "a run's files are merged in the order that they're named" with scenarios {
+  in_school(() => {
+    write_file("again.csv", register_headings + "2024-09-02,am,3B,ben,present")
+    expect not output(2, "morning 3B.csv again.csv").contains("555-0101")
+    expect output(2, "morning again.csv 3B.csv").contains("555-0101")
   })
 }
 
@@ -320,6 +395,20 @@ test "the record isn't used with a roster or a year that leaves part of it out" 
   })
 }
 
+test "a pupil with only a sign-in or a note can't be dropped from the roster either"
+    with scenarios {
+  in_school(() => {
+    (file, pupil) = each(("late.csv", "cy"), ("note.csv", "ana"))
+    _ = output(2, "morning {file}")
+    write_file("pupils.csv", pupils_csv.replace("{pupil},", "zed,"))
+    expect_refused(
+      2,
+      "morning",
+      "pupil {pupil} is in the record but not in pupils.csv. Keep the row, and give it a \"to\" date",
+    )
+  })
+}
+
 test "a damaged record is left as it is" with scenarios {
   in_school(() => {
     write_file("record.json", "[")
@@ -338,6 +427,12 @@ test "a run whose output is lost says so, and has still saved its work" with sce
   })
 }
 
+// Leaves letter H1-1 flagged, so that `told` has something to save.
+fn mail_and_excuse() {
+  _ = output(2, "sent H1-1")
+  _ = output(2, "morning note.csv")
+}
+
 table Concurrent | arguments: Str {
   register       | "morning 3B.csv"
   note           | "morning note.csv"
@@ -349,9 +444,11 @@ table Concurrent | arguments: Str {
 test "two commands at once act as if one ran after the other" (
   first: Concurrent,
   second: Concurrent,
+  is_flagged: Bool,
 ) with scenarios {
   in_school(() => {
     _ = output(2, "morning 1A.csv")
+    if is_flagged { mail_and_excuse() }
     check_concurrent(on(3, first.arguments), on(3, second.arguments))
   })
 }
@@ -359,6 +456,8 @@ test "two commands at once act as if one ran after the other" (
 test "after a crash or a power cut, the record is the old one or the new one" with scenarios {
   in_school(() => {
     _ = output(2, "morning 1A.csv")
-    check_all_or_nothing(on(3, each("morning 3B.csv note.csv", "sent H1-1")))
+    arguments = each("morning 3B.csv note.csv", "sent H1-1", "told H1-1")
+    if arguments == "told H1-1" { mail_and_excuse() }
+    check_all_or_nothing(on(3, arguments))
   })
 }

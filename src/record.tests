@@ -428,3 +428,9 @@ test "so does the call list, whatever comes in about a child today" {
     ]),
   ])
 }
+
+// The model's ids and reasons are all plain words.
+test "any attendance that's saved reads back the same" (attendance: Attendance) {
+  record = Record { updated_on: sep(2), attendance }
+  expect json.decode_saved<Record>(json.encode(record)) == record
+}
