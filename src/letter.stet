@@ -94,6 +94,7 @@ pub fn Mailed.is_withdrawn(self) -> Bool {
 // the letter.
 pub fn Mailed.is_disregarded(self) -> Bool {
   claim if result { not @letter.stands_without(@told) }
+  claim if @corrected == @told { result == not @letter.stands_without(@told) }
 
   @is_withdrawn() and not @is_flagged()
 }
