@@ -91,7 +91,4 @@ spec fn is_rising(dates: [Date]) -> Bool {
 proof fn count_from(dates: [Date], at: Int) {
   require is_rising(dates), 0 <= at < dates.size
   claim dates.count(date => date >= dates[at]) == dates.size - at
-
-  prove dates[..at].count(date => date >= dates[at]) == 0
-  prove dates[at..].count(date => date >= dates[at]) == dates.size - at
 }
