@@ -28,7 +28,9 @@ The spec doesn't settle these. Each says what the program does for now.
 - A register is missing if nobody in the class has a mark. Otherwise the children that it leaves out
   are listed, and a blank mark leaves a child out. Both are reported until they're filled, all year.
 - Today's afternoon registers aren't missing until the school's `morning_ends`.
-- A sign-in before `morning_ends` is for the morning, and any other for the afternoon.
+- A mark stays with the child, so after a backdated change of class it counts for the new class.
+- A sign-in before `morning_ends` is for the morning, and any other for the afternoon. Changing that
+  setting doesn't move the sign-ins that have been merged.
 - A child who turns up in the afternoon needs no call, but the morning still counts as an absence.
 - A note may be for days to come, but has to lie in the school year and cover an enrolled school day.
   Registers and sign-ins have to be for an enrolled school day that has come.

@@ -92,20 +92,51 @@ To correct a mark or a note, hand in a new one. Enter what a parent says by phon
 
 ## What's proved and what's tested
 
-Proved, for every input:
+The proofs start from the settings, the roster and the record as they were read, and stop at the
+lists and letters that are about to be put into words. These hold for every input:
 
-- Each enrolled half day of school has exactly one status. It's unmarked until there's a mark for it.
-  Recording a mark changes no other mark, and recording a sign-in or a note changes none.
-- A child is on their household's call just when they're absent today with no note, and haven't
-  turned up since. Finding the note that covers a half day is only tested.
-- No letter is recorded as mailed until one of the stage before it has been, and every earlier
-  letter's response period has ended. A record that says otherwise is refused when it's read.
-- After a family's letters are reviewed, its draft cites only absences that still count. A mailed
-  letter that cites any other is flagged, unless the family has been told of that correction or that
-  the letter is withdrawn. Collecting the absences that count, and reviewing every family, are only
-  tested.
+- **Statuses.** Each enrolled half day of school has exactly one status, and it's unmarked until
+  there's a mark for it. The last note about a half day decides whether an absence is excused.
+  Recording a mark, a sign-in or a note changes only what it's about.
+- **Missing registers.** Every child who should have a mark by now and has none is reported under
+  their class, and no other child is. The register is called missing just when nobody in the class
+  has a mark.
+- **Calls.** A child is on their household's call just when they're absent today with no word from
+  home, and haven't turned up since.
+- **Drafts.** The morning's report follows a review of every household. One that has a child at the
+  next letter's threshold, and no response period running, then has a draft. Every draft is for the
+  next stage, cites only absences that count, and names only the household's own enrolled children
+  who are at its threshold. The window holds the school's number of school days, or all of them so
+  far. A family's draft is canceled only if it no longer fits.
+- **Mailed letters.** After that review, a letter is flagged over each day that it cites and that no
+  longer counts, unless the family has been told of that day, or of enough to withdraw the letter.
+  It's flagged over no other day. It's withdrawn just when no child is at its threshold on the days
+  that are left. Recording that a family was told clears no other letter's flag.
+- **Order.** No letter is recorded as mailed until one of the stage before it has been, and every
+  earlier letter's response period has ended. A review drafts none sooner, or on the strength of a
+  withdrawn letter, and forgets no mailing. A canceled letter's id never names a later draft.
+- **Printing.** No letter is printed over a day that's excused or doesn't otherwise count, or about
+  another household's child, even if the school's files have changed since the review. That's
+  because `print` reviews the letters again each time, and refuses any that's out of date.
+- **Saving.** Only one function writes files. It takes the lock before it reads the record, and saves
+  at most once.
 
-Only tested: reading the files, the calendar, listing missing registers, the thresholds and the
-window, when a letter is withdrawn, all that's printed, and that a save is all or nothing under
-crashes and simultaneous runs. Statuses and letters are also compared with a plain model over
-generated weeks of school, and a script runs a whole year of 1,200 pupils.
+Checked on every run, since the record is a file that could be edited:
+
+- A record is refused if its letters skip a stage, were mailed within a response period or cite too
+  little to call for them, or if today is before its last update.
+- `print` and `sent` refuse a draft while an earlier letter's response period is running.
+
+Only tested:
+
+- Reading the CSV files and the settings, which rows are refused, and that each row is recorded.
+- Working out today's date and the half of the day, and passing each command its arguments.
+- The words of the report and the letters, and that they show all that was worked out.
+- That `print` accepts the drafts that are up to date, and `told` a letter that's flagged.
+- That the record reads back as it was saved, that the lock is held until then, and that a save is
+  all or nothing under crashes and simultaneous runs.
+
+The record, the morning's report and the choice of letters to print are also compared with a plain
+model, src/model.tests, over generated weeks of school. Those have files of several rows, bad rows,
+half-day notes, void sign-ins, and changes to the roster, the closures, the window and the letters'
+thresholds and periods. A script runs a whole year of 1,200 pupils.
