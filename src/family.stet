@@ -122,6 +122,20 @@ pub spec fn Family.is_up_to_date(
     }
 }
 
+// A draft that's still deserved is kept, and a new one waits for every response period.
+pub spec fn Family.follows(
+  self,
+  before: Family,
+  notices: [Notice],
+  counted: Set<Absence>,
+  recent: [Absence],
+  today: Date,
+) -> Bool {
+  @draft == before.draft
+    or (not (before.draft is some(was) and @deserves(was, notices, counted, recent))
+      and (@draft is none or @has_had_time(today)))
+}
+
 pub spec fn Family.has_same_mailings(self, other: Family) -> Bool {
   @mailed.size == other.mailed.size and every i in 0..@mailed.size {
     @mailed[i].letter == other.mailed[i].letter

@@ -167,6 +167,19 @@ pub fn Record.review_letters(edit self, office: Office) {
     }
   }
 
+  // No draft is canceled without cause, or begun during a response period.
+  spec all = absences(old @attendance, office)
+  spec window = in_window(all, office)
+  claim every id: Text {
+    @family(id).follows(
+      (old self).family(id),
+      office.school.letters,
+      all,
+      window.get(id) else [],
+      office.today,
+    )
+  }
+
   // No mailing is forgotten, and the attendance is left alone.
   claim every id: Text { @family(id).has_same_mailings((old self).family(id)) }
   claim identical(@attendance, old @attendance)
@@ -178,6 +191,20 @@ pub fn Record.review_letters(edit self, office: Office) {
       _rest.has(done)
         or @family(done)
           .is_up_to_date(office.school.letters, counted, recent.get(done) else [], office.today)
+    }
+
+    invariant every other: Text {
+      if _rest.has(other) {
+        identical(@family(other), (old self).family(other))
+      } else {
+        @family(other).follows(
+          (old self).family(other),
+          office.school.letters,
+          counted,
+          recent.get(other) else [],
+          office.today,
+        )
+      }
     }
 
     invariant every other: Text { @family(other).has_same_mailings((old self).family(other)) }
