@@ -152,6 +152,27 @@ test "the sterner letter comes the day after the response period, even for a sib
   })
 }
 
+test "taking a mailed letter out of school.json doesn't let a family skip the next one"
+    with scenarios {
+  in_school(() => {
+    marks = ["03,am", "03,pm", "04,am", "04,pm"].map(half_day => "2024-09-{half_day},1A,ana,absent")
+    write_file("more.csv", register_headings + marks.join("\n"))
+    _ = output(4, "morning 1A.csv more.csv")
+    _ = output(4, "sent H1-1")
+
+    without_reminder = school_json.lines().filter(line => not line.contains("Reminder"))
+    write_file("school.json", without_reminder.join("\n"))
+    expect_refused(
+      9,
+      "morning",
+      `school.json: letter 1 has been mailed as "Reminder", so it has to keep that title and place`,
+    )
+
+    write_file("school.json", school_json.replace("Please send a note.", "New words."))
+    expect output(9, "morning").ends_with("H1-2  Warning  Rosa Diaz  Ana Diaz: 6 half days\n")
+  })
+}
+
 test "a record that was edited by hand can't hurry the sterner letter" with scenarios {
   in_school(() => {
     marks = ["03,am", "03,pm"].map(half_day => "2024-09-{half_day},1A,ana,absent")
