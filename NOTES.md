@@ -50,6 +50,7 @@ The spec doesn't settle these. Each says what the program does for now.
 - A family's stage is that of its sternest mailed letter that isn't withdrawn.
 - No letter is drafted during any response period, even a withdrawn letter's. A period includes its
   last day, and keeps the length that the letter promised if the settings change.
-- Nothing follows the last letter in school.json.
+- Nothing follows the last letter in school.json. Letters can be taken off the end of that list at
+  any time. They're told apart by title alone, so moving two of the same title goes unnoticed.
 - A roster without a pupil or household that's in the record is refused, and so is a school year
   that leaves out a saved register.

@@ -65,6 +65,8 @@ program keeps record.json beside them.
   the mildest to the sternest. Each letter has its words, the half days of one child's absence in
   the window that call for it, and the calendar days that the family has to respond. School days are
   Monday to Friday. If you start partway through a year, begin the calendar on that day.
+  Once a letter has been mailed to anyone, no other title can take its place in the list that year.
+  Its words, threshold and period can still change.
 - **households.csv** has the columns `household,name,phone,address`.
 - **pupils.csv** has `pupil,name,household,class,from,to`. Leave the dates blank for the whole year.
   A pupil who changes class has a row for each. Keep the rows of those who leave.

@@ -173,6 +173,21 @@ test "taking a mailed letter out of school.json doesn't let a family skip the ne
   })
 }
 
+test "an older record, with one letter mailed under two titles, can go on with either"
+    with scenarios {
+  in_school(() => {
+    write_file("more.csv", register_headings + "2024-09-02,pm,1A,cy,absent")
+    _ = output(2, "morning 1A.csv more.csv")
+    _ = output(2, "sent H1-1 H2-1")
+
+    saved = read_file("record.json") else panic("the record was saved")
+    (start, some(rest)) = saved.cut_text("Reminder") else panic("a reminder was mailed")
+    write_file("record.json", "{start}Remindr{rest}")
+    write_file("school.json", school_json.replace("Reminder", each("Remindr", "Reminder")))
+    expect output(9, "morning").ends_with("Letters to mail: none\n")
+  })
+}
+
 test "a record that was edited by hand can't hurry the sterner letter" with scenarios {
   in_school(() => {
     marks = ["03,am", "03,pm"].map(half_day => "2024-09-{half_day},1A,ana,absent")

@@ -22,8 +22,7 @@ pub spec fn Record.fits(self, office: Office) -> Bool {
   @updated_on <= office.today and every id, _ in @families { office.roster.households.has(id) }
 }
 
-// Refuses a date, a roster or a calendar that would quietly leave part of the record out of
-// account.
+// Refuses a date, a roster or settings that would quietly leave part of the record out of account.
 pub fn Record.check_against(self, office: Office) {
   claim if succeeds { @fits(office) }
 
@@ -50,6 +49,28 @@ pub fn Record.check_against(self, office: Office) {
       fail Refusal("household {id} has letters in the record, so it has to stay in households.csv")
     }
   }
+
+  // A stage is a place in this list, so another letter in a mailed one's place would count as sent.
+  for at, notice in office.school.letters {
+    titles = @titles_mailed(at + 1)
+    if titles.first() is some(title) and not titles.has(notice.title) {
+      fail Refusal(
+        "school.json: letter {at + 1} has been mailed as \"{title}\", so it has to keep that title and place"
+      )
+    }
+  }
+}
+
+// There's at most one, except in a record from a version that let a mailed letter be retitled.
+fn Record.titles_mailed(self, stage: Int) -> List<Text> {
+  var titles = List<Text>()
+  for _, family in @families {
+    for mailed in family.mailed {
+      if mailed.letter.stage == stage { titles.push_unique(mailed.letter.notice.title) }
+    }
+  }
+
+  titles
 }
 
 // Whether a half day can be held against a child: they were due in school, a register has them
