@@ -365,6 +365,27 @@ test "by the clock, today's afternoon registers aren't missing until the morning
   })
 }
 
+test "a row about later today can't take an absent child off the call list" with scenarios {
+  in_school(() => {
+    scenarios.move_clock(sep(2).start_of_day() + 9h + 30m - Clock.now())
+    (text, when) = each(
+      (register_headings + "2024-09-02,pm,3B,ben,present", "pm"),
+      (sign_in_headings + "2024-09-02,ben,19:20", "19:20"),
+      (sign_in_headings + "2024-09-02,ben,11:00", "11:00"),
+    )
+    write_file("early.csv", text)
+    expect_refused(
+      2,
+      "morning 3B.csv early.csv",
+      "early.csv: line 2: 2024-09-02 {when} is in the future",
+    )
+
+    // Once that time has come, it does.
+    scenarios.move_clock(10h)
+    expect not output(2, "morning 3B.csv early.csv").contains("555-0101")
+  })
+}
+
 test "the date and the end of the morning are the school's own" with scenarios {
   in_school(settings: ["TZ=EST5"], () => {
     write_file("school.json", school_json.replace("12:00", "12:30"))
