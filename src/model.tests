@@ -12,9 +12,17 @@ pub data Move { day: Int, class: Text? }
 
 pub data Rule { half_days: Int, response_days: Int }
 
+// In order.
+pub table Time   | text: Str | session: Session {
+  morning        | "9:30"    | :am
+  late_morning   | "11:59"   | :am
+  afternoon      | "13:30"   | :pm
+  late_afternoon | "13:31"   | :pm
+}
+
 pub data Facts {
   today: Int = 1,
-  session: Session = :am,
+  now: Time = :morning,
   closed: List<Int> = [13, 16],
   window_days: Int = 10,
   rules: List<Rule> = [
@@ -49,6 +57,14 @@ pub fn Facts.class(self, child: Child, day: Int) -> Text? {
 
 pub fn Facts.is_due(self, child: Child, day: Int) -> Bool {
   @is_open(day) and @class(child, day) is not none
+}
+
+pub fn Facts.has_come(self, day: Int, time: Time) -> Bool {
+  (day, Int(time)) <= (@today, Int(@now))
+}
+
+pub fn Facts.has_begun(self, day: Int, session: Session) -> Bool {
+  Time.all.any(time => time.session == session and @has_come(day, time))
 }
 
 pub fn Facts.status(self, slot: Slot) -> Status? {

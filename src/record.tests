@@ -3,7 +3,7 @@
 import ./attendance { Decision, Mark }
 import ./calendar { HalfDay, Session }
 import ./inbox
-import ./model { Child, Facts, Home, Move, Paper, Rule, Slot, is_in_year, slots }
+import ./model { Child, Facts, Home, Move, Paper, Rule, Slot, Time, is_in_year, slots }
 import ./report
 import ./roster { Roster }
 import ./school { School }
@@ -13,11 +13,6 @@ import ./samples {
 
 type DaysAgo = Int where -1 <= it <= 12
 type Days = Int where 0 <= it <= 12
-
-table Time  | text: Str | session: Session {
-  morning   | "9:30"    | :am
-  afternoon | "13:30"   | :pm
-}
 
 data MarkRow { child: Child, ago: DaysAgo, session: Session, mark: Mark? }
 data SignInRow { child: Child, ago: DaysAgo, time: Time? }  // With no time, it's void.
@@ -97,7 +92,7 @@ fn Facts.office(self) -> Office {
     school: School.parse(settings),
     roster: Roster.parse(households_csv, pupils),
     today: sep(@today),
-    session: @session,
+    session: @now.session,
   }
 }
 
@@ -132,6 +127,7 @@ fn Trial.hand_in_registers(edit self, rows: [MarkRow]) {
     start = "{sep(day)},{row.session.name},{class},{row.child.name}"
     if row.mark is some(mark) {
       is_good = @was_due(row.child, day)
+        and @facts.has_begun(day, row.session)
         and given.get_or_insert((row.child, day, row.session), mark) == mark
       lines.push(("{start},{mark.name}", is_good))
     } else {
@@ -147,10 +143,9 @@ fn Trial.hand_in_sign_ins(edit self, rows: [SignInRow]) {
   var lines = List<Line>()
   for row in rows {
     day = @facts.today - row.ago
-    lines.push(
-      ("{sep(day)},{row.child.name},{row.time?.text else "void"}", @was_due(row.child, day))
-    )
-    if not @was_due(row.child, day) { continue }
+    is_good = @was_due(row.child, day) and @facts.has_come(day, row.time else :morning)
+    lines.push(("{sep(day)},{row.child.name},{row.time?.text else "void"}", is_good))
+    if not is_good { continue }
     match row.time {
       some(when) => { @facts.sign_ins.add((row.child, day, when.session)) }
       none => @facts.sign_ins.retain(slot => slot.0 != row.child or slot.1 != day)
@@ -179,17 +174,17 @@ fn Trial.hand_in_notes(edit self, rows: [NoteRow]) {
   @hand_in(note_headings, lines)
 }
 
-fn Trial.move_clock(edit self, days: Int, session: Session) {
+fn Trial.move_clock(edit self, days: Int, now: Time) {
   @facts.today += days
-  @facts.session = session
+  @facts.now = now
   @office.today = sep(@facts.today)
-  @office.session = session
+  @office.session = now.session
 }
 
 fn Trial.perform(edit self, step: Step) {
   match step {
     :stay_home(child) => for _ in 0..3 {
-      @move_clock(1, :pm)
+      @move_clock(1, :afternoon)
       @hand_in_registers(Session.all.map(session => MarkRow {
         child,
         ago: 0,
@@ -200,8 +195,8 @@ fn Trial.perform(edit self, step: Step) {
     :registers(rows) => @hand_in_registers(rows)
     :sign_ins(rows) => @hand_in_sign_ins(rows)
     :notes(rows) => @hand_in_notes(rows)
-    :wait(days) => if days > 0 { @move_clock(days, :am) }
-    :afternoon => @move_clock(0, :pm)
+    :wait(days) => if days > 0 { @move_clock(days, :morning) }
+    :afternoon => @move_clock(0, :afternoon)
     :mail_all => for edit home in @homes {
       paper = home.draft.take() else continue
       home.mailed.push(Paper { ..paper, sent_on: @facts.today })
@@ -322,7 +317,7 @@ fn missing_rows(facts: Facts) -> Rows {
   var rows = Rows()
   for day in facts.school_days() {
     for session in Session.all {
-      if day == facts.today and session == :pm and facts.session == :am { continue }
+      if not facts.has_begun(day, session) { continue }
       for class in ["1A", "3B"] {
         children = Child.all.filter(child => facts.class(child, day) == class)
         left_out = children.filter(child => not facts.marks.has((child, day, session)))
@@ -408,15 +403,15 @@ test "the record and the report match a plain model" (head: Head, steps: List<St
 // Generated steps seldom pile up on one child's day, which is what decides a call.
 test "so does the call list, whatever comes in about a child today" {
   marks: List<Mark?> = [none, :present, :late, :absent]
+  times: List<Time?> = [none, :morning, :late_morning, :afternoon, :late_afternoon]
   _ = play([
     :wait(1),
+    each(Step.wait(0), Step.afternoon),
     :registers([
       MarkRow { child: :ana, ago: 0, session: :am, mark: each(marks) },
       MarkRow { child: :ana, ago: 0, session: :pm, mark: each(marks) },
     ]),
-    :sign_ins([
-      SignInRow { child: :ana, ago: 0, time: each(none, some(Time.morning), some(Time.afternoon)) },
-    ]),
+    :sign_ins([SignInRow { child: :ana, ago: 0, time: each(times) }]),
     :notes([
       NoteRow {
         child: :ana,
