@@ -33,7 +33,8 @@ The spec doesn't settle these. Each says what the program does for now.
   setting doesn't move the sign-ins that have been merged.
 - A child who turns up in the afternoon needs no call, but the morning still counts as an absence.
 - A note may be for days to come, but has to lie in the school year and cover an enrolled school day.
-  Registers and sign-ins have to be for an enrolled school day that has come.
+  Registers and sign-ins have to be for an enrolled school day that has come. Today's afternoon
+  marks are refused until `morning_ends`, and a sign-in until the computer's clock reaches its time.
 - The mark or note that was merged last wins, even if it's from an old file handed in again. But one
   file that gives a child two different marks for a half day is refused.
 - A void note takes back every earlier note for its half days.

@@ -11,7 +11,7 @@ import ./school { School }
 pub fn read_office(dir: Path, now: LocalTime) -> Office {
   school = School.parse(io.read_text("{dir}/school.json"))
   roster = Roster.parse(io.read_text("{dir}/households.csv"), io.read_text("{dir}/pupils.csv"))
-  Office { today: now.date, session: school.session_at(now.time), school, roster }
+  Office { today: now.date, time: now.time, school, roster }
 }
 
 pub fn read_record(dir: Path, office: Office) -> Record {

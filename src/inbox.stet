@@ -46,6 +46,10 @@ fn collect_mark(edit given: Map<(Text, HalfDay), Mark>, office: Office, row: Reg
     fail Refusal("pupil {row.pupil} is in class {class} on {row.date}, not {row.class}")
   }
 
+  if half_day == HalfDay { date: office.today, session: :pm } and office.session() == :am {
+    fail Refusal("{half_day} is in the future")
+  }
+
   // This is most likely a mistyped id, and guessing could hide a missing child.
   if given.get_or_insert((row.pupil, half_day), mark) != mark {
     fail Refusal("pupil {row.pupil} has two different marks for {half_day}")
@@ -56,7 +60,12 @@ fn merge_sign_in(edit attendance: Attendance, office: Office, row: SignInRow) {
   _ = expected_class(office, row.pupil, row.date)
   if row.time.lower_ascii() == "void" { return attendance.void_sign_ins(row.pupil, row.date) }
 
-  session = office.school.session_at(parse_time(row.time))
+  time = parse_time(row.time)
+  if row.date == office.today and time > office.time {
+    fail Refusal("{row.date} {row.time} is in the future")
+  }
+
+  session = office.school.session_at(time)
   attendance.sign_in(row.pupil, HalfDay { date: row.date, session })
 }
 

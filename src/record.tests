@@ -1,5 +1,6 @@
 // Plays generated weeks of school through the CSV readers, the saved form and the morning's report,
 // and compares the statuses, missing registers, calls and letters with a plain model's.
+import time { TimeOfDay }
 import ./attendance { Decision, Mark }
 import ./calendar { HalfDay, Session }
 import ./inbox
@@ -8,7 +9,7 @@ import ./report
 import ./roster { Roster }
 import ./school { School }
 import ./samples {
-  households_csv, note_headings, reasons, register_headings, sep, sign_in_headings,
+  clock, households_csv, note_headings, reasons, register_headings, sep, sign_in_headings,
 }
 
 type DaysAgo = Int where -1 <= it <= 12
@@ -92,9 +93,11 @@ fn Facts.office(self) -> Office {
     school: School.parse(settings),
     roster: Roster.parse(households_csv, pupils),
     today: sep(@today),
-    session: @now.session,
+    time: clock_at(@now),
   }
 }
+
+fn clock_at(now: Time) -> TimeOfDay { clock(now.text.pad_start(5, '0')) }
 
 fn span_json(from: Int, to: Int) -> Text { "\{\"from\": \"{sep(from)}\", \"to\": \"{sep(to)}\"}" }
 
@@ -178,7 +181,7 @@ fn Trial.move_clock(edit self, days: Int, now: Time) {
   @facts.today += days
   @facts.now = now
   @office.today = sep(@facts.today)
-  @office.session = now.session
+  @office.time = clock_at(now)
 }
 
 fn Trial.perform(edit self, step: Step) {

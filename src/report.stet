@@ -30,7 +30,7 @@ pub fn morning(record: Record, office: Office, before: Attendance) -> Text {
 
 fn gap_rows(record: Record, office: Office) -> Rows {
   pupils = office.roster.pupils.values()
-  now = HalfDay { date: office.today, session: office.session }
+  now = HalfDay { date: office.today, session: office.session() }
   roll_call.gaps(record.attendance, office.school.calendar, pupils, now)
     .map(gap => ["{gap.half_day}", gap.class, shortfall(gap, office)])
 }

@@ -1,5 +1,5 @@
 // Values that the tests share. September 2, 2024 is a Monday.
-import time { Date }
+import time { Date, TimeOfDay }
 import ./calendar { HalfDay, Span }
 import ./office { Office }
 import ./refusal { Refusal }
@@ -7,6 +7,8 @@ import ./roster { Roster }
 import ./school { School }
 
 pub fn date(text: Str) -> Date { Date.parse(text) else panic("a test's date is valid") }
+
+pub fn clock(text: Str) -> TimeOfDay { TimeOfDay.parse(text) else panic("a test's time is valid") }
 
 // A day of September 2024. Numbers past 30 run on into the months after it.
 pub fn sep(day: Int) -> Date {
@@ -65,7 +67,7 @@ pub fn sample_school() -> School {
 }
 
 pub fn office_on(day: Int) -> Office {
-  Office { school: sample_school(), roster: sample_roster(), today: sep(day), session: :pm }
+  Office { school: sample_school(), roster: sample_roster(), today: sep(day), time: clock("16:00") }
 }
 
 pub const register_headings = "date,session,class,pupil,mark\n"
