@@ -86,6 +86,13 @@ test "a file of no known kind is refused" {
     == [`in.csv: a register needs a "mark" column, sign-ins a "time" and notes a "decision"`]
 }
 
+test "a register with sign-ins or notes written beside its marks is refused" {
+  (column, cell) = each(("time", "09:20"), ("decision", "excused"))
+  text = "date,session,class,pupil,mark,{column}\n2024-09-10,am,1A,ana,absent,{cell}"
+  expect reasons(() => { _ = merged([text]) })
+    == ["in.csv: a file can't have both \"mark\" and \"{column}\" columns. Split it, or rename one"]
+}
+
 test "a file with two columns of one name is refused" {
   expect reasons(() => { _ = merged(["date,pupil,time,Time\n"]) })
     == ["in.csv: line 1: two columns have the same name"]
