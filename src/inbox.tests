@@ -93,6 +93,39 @@ test "a register with sign-ins or notes written beside its marks is refused" {
     == ["in.csv: a file can't have both \"mark\" and \"{column}\" columns. Split it, or rename one"]
 }
 
+table Column | cell: Str {
+  pupil      | "ana"
+  date       | "2024-09-10"
+  session    | "am"
+  class      | "1A"
+  mark       | "absent"
+  time       | "09:20"
+  from       | "2024-09-10"
+  to         | ""
+  decision   | "excused"
+  reason     | "flu"
+  comment    | "seen"
+}
+
+test "whatever other columns a file has, no mark, time or decision in it is dropped" (
+  others: List<Column>,
+) {
+  headings = each(register_headings, sign_in_headings, note_headings)
+  var columns = headings.trim().split(',').filter_map(name => Column.from_name(name))
+  for column in others { columns.push_unique(column) }
+  names = columns.map(column => column.name).join(",")
+  cells = columns.map(column => column.cell).join(",")
+
+  attendance = merged(["{names}\n{cells}"]) catch _ {
+    expect columns.count(column => column is :mark | :time | :decision) > 1
+    return
+  }
+
+  expect (attendance.mark("ana", am(10)) is not none) == columns.has(:mark)
+  expect attendance.has_signed_in("ana", am(10)) == columns.has(:time)
+  expect (attendance.note("ana", am(10)) is not none) == columns.has(:decision)
+}
+
 test "a file with two columns of one name is refused" {
   expect reasons(() => { _ = merged(["date,pupil,time,Time\n"]) })
     == ["in.csv: line 1: two columns have the same name"]
