@@ -73,7 +73,8 @@ program keeps record.json beside them.
 
 ## The morning's files
 
-These are CSV in UTF-8, with dates as 2024-09-05. A file's headings say what kind it is.
+These are CSV in UTF-8, with dates as 2024-09-05. A file's headings say what kind it is, so it can
+have only one of `mark`, `time` and `decision`. Columns of your own are ignored.
 
 | Kind | Columns | Values |
 |-|-|-|

@@ -19,16 +19,19 @@ NoteRow is csv.Csv
 // been merged, so the caller mustn't save the attendance.
 pub fn merge(edit attendance: Attendance, office: Office, name: Str, text: Str) {
   file = Sheet(name, text)
-  if file.has_column("mark") {
-    var given = Map<(Text, HalfDay), Mark>()
-    file.each_row<RegisterRow>(row => collect_mark(edit given, office, row))
-    for (pupil, half_day), mark in given { attendance.set_mark(pupil, half_day, mark) }
-  } else if file.has_column("decision") {
-    file.each_row<NoteRow>(row => attendance.add_note(row.pupil, note_from(office, row)))
-  } else if file.has_column("time") {
-    file.each_row<SignInRow>(row => merge_sign_in(edit attendance, office, row))
-  } else {
-    fail Refusal(
+  match ["mark", "time", "decision"].filter(heading => file.has_column(heading)) {
+    ["mark"] => {
+      var given = Map<(Text, HalfDay), Mark>()
+      file.each_row<RegisterRow>(row => collect_mark(edit given, office, row))
+      for (pupil, half_day), mark in given { attendance.set_mark(pupil, half_day, mark) }
+    }
+    ["time"] => file.each_row<SignInRow>(row => merge_sign_in(edit attendance, office, row))
+    ["decision"] =>
+      file.each_row<NoteRow>(row => attendance.add_note(row.pupil, note_from(office, row)))
+    [one, other, ..] => fail Refusal(
+      "{name}: a file can't have both \"{one}\" and \"{other}\" columns. Split it, or rename one"
+    )
+    else => fail Refusal(
       "{name}: a register needs a \"mark\" column, sign-ins a \"time\" and notes a \"decision\""
     )
   }
