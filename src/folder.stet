@@ -17,6 +17,12 @@ pub fn read_office(dir: Path, now: LocalTime) -> Office {
 pub fn read_record(dir: Path, office: Office) -> Record {
   claim if succeeds { result.fits(office) }
 
+  // A record that's unreadable or damaged is never taken for a new one, which would be saved over
+  // it.
+  claim if succeeds {
+    json.decode_saved returned _ or io.read failed io.Error { reason: :missing, .. }
+  }
+
   saved = io.read("{dir}/record.json") catch io.Error { reason: :missing, .. } {
     return Record(office.today)
   }
