@@ -173,6 +173,11 @@ pub fn calls(
     }
   }
 
+  // A call is about at least one child, and only about the school's own.
+  claim every _, children in result {
+    children.size > 0 and every child in children { pupils.has(child) }
+  }
+
   var by_household = Map<Text, List<Pupil>>()
   for pupil in pupils {
     if is_unaccounted_for(attendance, calendar, pupil, today) {
