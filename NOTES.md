@@ -10,8 +10,24 @@ The spec doesn't settle these. Each says what the program does for now.
 - **Does a sterner letter need new absences?** No. It's due if a child is at its threshold once the
   response period has ended.
 - **Is a response period in school days?** It's in calendar days, so it runs through a holiday.
+  The example school's reminder of December 20 can be followed by a warning before school reopens.
 - **Does a sign-in count while the class's register is missing?** It's kept, as a note is, but the
   half day stays unmarked until the register comes.
+- **May a mailing be backdated?** Yes. `sent` takes `--today` on trust, so that a mailing can be
+  recorded late. If the letter really went out later, its response period ends too soon. Always
+  using the real date would rule that out.
+- **What if a letter went to the wrong household?** Correcting pupils.csv looks like a move, so the
+  letter isn't flagged and that family keeps its stage. It could be withdrawn instead, but then it
+  would be after a real move too.
+- **Whose is a mark after a backdated change of class?** It stays with the child. So an absence from
+  the old class still counts, and the new class's missing register is reported as having no mark for
+  the other children. Tying marks to a class would instead lose them whenever one is renamed.
+- **Can a mark be taken back?** It can only be replaced, so a register that's entered under the wrong
+  date stops that day's from being missing. Marks could have a `void`, as notes do.
+- **Is yesterday's absence called about?** No, even if the afternoon's register only came today.
+- **Do letters stop with the school year?** No. Its last window stays open, so they're still drafted.
+- **May a letter be dropped or retitled once it's been mailed?** Only dropped from the end of the
+  list. Anything more would need a lasting id for each letter in school.json.
 
 ## Rules that must always hold
 1. A register that wasn't handed in is reported as missing, and makes nobody present or absent.
@@ -28,7 +44,6 @@ The spec doesn't settle these. Each says what the program does for now.
 - A register is missing if nobody in the class has a mark. Otherwise the children that it leaves out
   are listed, and a blank mark leaves a child out. Both are reported until they're filled, all year.
 - Today's afternoon registers aren't missing until the school's `morning_ends`.
-- A mark stays with the child, so after a backdated change of class it counts for the new class.
 - A sign-in before `morning_ends` is for the morning, and any other for the afternoon. Changing that
   setting doesn't move the sign-ins that have been merged.
 - A child who turns up in the afternoon needs no call, but the morning still counts as an absence.
@@ -38,12 +53,13 @@ The spec doesn't settle these. Each says what the program does for now.
 - The mark or note that was merged last wins, even if it's from an old file handed in again. But one
   file that gives a child two different marks for a half day is refused.
 - A void note takes back every earlier note for its half days.
-- A household has at most one draft, which names each enrolled child who is at its threshold.
+- A household has at most one draft, which names each enrolled child who was at its threshold when
+  it was drafted.
 - A draft doesn't take in later absences. It's canceled if a day that it cites stops counting, the
   family's stage or that letter's settings change, or a child that it names leaves the school or the
   household or falls under the threshold. If a letter is still due, one with a new id replaces it.
 - A canceled letter can't be printed or recorded as sent. Nor does a draft print if the next
-  `morning` would cancel it.
+  `morning` would cancel it, though `sent` still accepts it, since it may already have gone out.
 - A corrected mark, a sign-in, a closure or a change of enrollment dates affects letters as a note does.
 - Any correction to a day that a mailed letter cites flags it. It's also withdrawn if no child is at
   its threshold on the cited days that are left. Later absences don't keep it standing.

@@ -51,7 +51,8 @@ Mail the letter. The next day a note comes, which withdraws it, and you tell the
 | `pupil ID` | Shows the status of each of a pupil's half days. |
 
 `--dir FOLDER` names the school's folder, if it isn't the current one. `--today DATE` is for catching
-up. It can't be in the future, or before the record's last update.
+up. It can't be in the future, or before the record's last update. With `sent`, it has to be the day
+that the letter really went out, since the response period runs from it.
 
 The exit code is 1 if something was refused, and then nothing is saved. It's 2 for a wrong command
 line or a file that can't be read or written, and 3 if the work was done but its output was lost.
@@ -105,7 +106,7 @@ lists and letters that are about to be put into words. These hold for every inpu
   their class, and no other child is. The register is called missing just when nobody in the class
   has a mark.
 - **Calls.** A child is on their household's call just when they're absent today with no word from
-  home, and haven't turned up since.
+  home, and haven't turned up since. Every call is about at least one such child.
 - **Drafts.** The morning's report follows a review of every household. One that has a child at the
   next letter's threshold, and no response period running, then has a draft. Every draft is for the
   next stage, cites only absences that count, and names only the household's own enrolled children
@@ -122,13 +123,15 @@ lists and letters that are about to be put into words. These hold for every inpu
   another household's child, even if the school's files have changed since the review. That's
   because `print` reviews the letters again each time, and refuses any that's out of date.
 - **Saving.** Only one function writes files. It takes the lock before it reads the record, and saves
-  at most once.
+  at most once. A record that's unreadable or damaged is never taken for a new one.
 
-Checked on every run, since the record is a file that could be edited:
+Checked on every run, since the files could have been edited:
 
 - A record is refused if its letters skip a stage, were mailed within a response period or cite too
   little to call for them, or if today is before its last update.
 - `print` and `sent` refuse a draft while an earlier letter's response period is running.
+- school.json is refused if another title is in a mailed letter's place. The proofs know a stage only
+  as a place in that list.
 
 Only tested:
 
@@ -136,8 +139,10 @@ Only tested:
 - Working out today's date and the half of the day, and passing each command its arguments.
 - The words of the report and the letters, and that they show all that was worked out.
 - That `print` accepts the drafts that are up to date, and `told` a letter that's flagged.
-- That the record reads back as it was saved, that the lock is held until then, and that a save is
-  all or nothing under crashes and simultaneous runs.
+- That `print` refuses a draft whose stage, settings or window no longer call for it.
+- That a family gets each title once and in order, however the list of letters is changed.
+- That the record reads back as it was saved, that the lock keeps other runs out until then, and that
+  a save is all or nothing under crashes and simultaneous runs.
 
 The record, the morning's report and the choice of letters to print are also compared with a plain
 model, src/model.tests, over generated weeks of school. Those have files of several rows, bad rows,
