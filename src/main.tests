@@ -3,7 +3,8 @@ import server/scenarios {
   CommandResult, check_all_or_nothing, check_concurrent, read_file, run_command, write_file,
 }
 import ./samples {
-  households_csv, note_headings, pupils_csv, register_headings, school_json, sep, sign_in_headings,
+  ditto_reason, households_csv, note_headings, pupils_csv, register_headings, school_json, sep,
+  sign_in_headings,
 }
 
 // On the first Monday, class 1A's registers have Ana absent all day, and Cy until she signs in.
@@ -419,6 +420,36 @@ test "one bad row keeps every file of the run out of the record" with scenarios 
     }
 
     expect read_file("record.json") is none
+  })
+}
+
+test "ditto marks can't swallow a note" with scenarios {
+  in_school(() => {
+    write_file(
+      "dittos.csv",
+      note_headings + """
+        cy,2024-09-02,,,excused,fever
+        ben,2024-09-02,,,excused,"
+        ana,2024-09-02,2024-09-03,,excused,"
+        """,
+    )
+    expect_refused(3, "morning 1A.csv dittos.csv", "dittos.csv: line 3: {ditto_reason}")
+  })
+}
+
+test "ditto marks can't swallow a pupil, even in a column of the school's own" with scenarios {
+  in_school(() => {
+    write_file(
+      "pupils.csv",
+      """
+        pupil,name,household,class,teacher,from,to
+        ana,Ana Diaz,H1,1A,Lo,,
+        cy,Cy Okafor,H2,1A,Lo,,
+        ben,Ben Diaz,H1,3B,",,
+        dev,Dev Park,H3,2A,",,
+        """,
+    )
+    expect_refused(2, "morning 1A.csv", "pupils.csv: line 4: {ditto_reason}")
   })
 }
 

@@ -73,3 +73,6 @@ pub fn office_on(day: Int) -> Office {
 pub const register_headings = "date,session,class,pupil,mark\n"
 pub const sign_in_headings = "date,pupil,time\n"
 pub const note_headings = "pupil,from,to,session,decision,reason\n"
+
+pub const ditto_reason =
+  `a lone " here runs this line into the next ones. If it's a ditto mark, write the value out`
