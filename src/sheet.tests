@@ -1,0 +1,54 @@
+import ./samples { reasons }
+
+data Row { a: Text, b: Text, c: Text }
+Row is csv.Csv
+
+fn rows_in(text: Str) -> List<Row> {
+  var rows = List<Row>()
+  Sheet("in.csv", text).each_row<Row>(row => rows.push(row))
+  rows
+}
+
+// What a person means by a cell, and how it's written in a file of commas and line feeds.
+table Cell        | value: Str   | written: Str {
+  word            | "flu"        | "flu"
+  blank           | ""           | ""
+  with_separator  | "flu, bad"   | `"flu, bad"`
+  separator_first | ", Jr"       | `", Jr"`
+  with_quotes     | `"flu"`      | `"""flu"""`
+  two_lines       | "Elm,\nTown" | "\" Elm,\nTown\""
+}
+
+type Column = Size where it < 3
+
+// A ditto mark takes the place of one of the cells.
+data Typed { cells: [Cell; 3], ditto: Column? }
+
+test "every row of a file is read as it was meant, or the first ditto mark's line is refused" (
+  typed: List<Typed>,
+) {
+  separator = each(",", ";", "\t", "|")
+  line_end = each("\n", "\r\n")
+
+  var text = "a,b,c\n", meant = List<Row>(), ditto_lines = List<Int>()
+  for row in typed {
+    for column, cell in row.cells {
+      if row.ditto == column { ditto_lines.push(text.count("\n") + 1) }
+      text += if row.ditto == column { `"` } else { cell.written }
+      text += if column < 2 { "," } else { "\n" }
+    }
+
+    values = row.cells.map(cell => cell.value.replace(",", separator).replace("\n", line_end))
+    if row.cells.any(cell => cell != :blank) {
+      meant.push(Row { a: values[0].trim(), b: values[1].trim(), c: values[2].trim() })
+    }
+  }
+
+  file = text.replace(",", separator).replace("\n", line_end)
+  if ditto_lines.first() is some(line) {
+    expect reasons(() => { _ = rows_in(file) }).first() is some(reason)
+      and reason.starts_with("in.csv: line {line}: ")
+  } else {
+    expect rows_in(file) == meant
+  }
+}
