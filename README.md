@@ -77,6 +77,10 @@ program keeps record.json beside them.
 These are CSV in UTF-8, with dates as 2024-09-05. A file's headings say what kind it is, so it can
 have only one of `mark`, `time` and `decision`. Columns of your own are ignored.
 
+In every CSV file, the roster's too, a quoted cell may run over several lines, as an address does.
+But then it can't begin, spaces aside, with a line break or the file's separator. That's how a ditto
+mark (`"`) reads, and it would swallow the rows below it, so the file is refused. Write the value out.
+
 | Kind | Columns | Values |
 |-|-|-|
 | Registers | `date,session,class,pupil,mark` | The session is `am` or `pm`, and the mark `present`, `late` or `absent`. |

@@ -1,4 +1,4 @@
-import ./samples { reasons }
+import ./samples { ditto_reason, reasons }
 
 data Row { a: Text, b: Text, c: Text }
 Row is csv.Csv
@@ -51,4 +51,29 @@ test "every row of a file is read as it was meant, or the first ditto mark's lin
   } else {
     expect rows_in(file) == meant
   }
+}
+
+test "a ditto mark is refused in the headings, before spaces, and in a row that looks blank" {
+  (text, line) = each(
+    ("\na,b,c,\"\n1,2,3,\"\n4,5,6,\n", 2),
+    ("a,b,c\n1,2,\"  \n4,5,\"\n", 2),
+    ("a,b,c\n\"1\n1\",\" ,3\n4,\",6\n", 3),
+    ("a,b,c\n,,\"\n\"\n", 2),
+  )
+  expect reasons(() => { _ = rows_in(text) }) == ["in.csv: line {line}: {ditto_reason}"]
+}
+
+test "a cell of several lines may begin with another file's separator" {
+  expect rows_in("a;b;c\n1;2;\",\n3\"\n") == [Row { a: "1", b: "2", c: ",\n3" }]
+}
+
+test "each pair of ditto marks is reported once, along with the file's other mistakes" {
+  expect reasons(() => {
+    _ = rows_in("a,b,c\n1,2,\"\n1,2,\"\n1,2,\"\n1,2,\"\nx\"y,2,3\n")
+  })
+    == [
+      "in.csv: line 2: {ditto_reason}",
+      "in.csv: line 4: {ditto_reason}",
+      "in.csv: line 6: an unquoted cell contains a quote",
+    ]
 }
