@@ -387,6 +387,17 @@ test "a row about later today can't take an absent child off the call list" with
   })
 }
 
+test "a sign-in at 01:15 can't make a missed morning late" with scenarios {
+  in_school(() => {
+    write_file("early.csv", sign_in_headings + "2024-09-02,cy,06:00\n2024-09-02,ana,01:15")
+    expect_refused(
+      2,
+      "morning 1A.csv early.csv",
+      "early.csv: line 3: the time must be on the 24-hour clock, such as 09:05 or 13:15, or be void",
+    )
+  })
+}
+
 test "the date and the end of the morning are the school's own" with scenarios {
   in_school(settings: ["TZ=EST5"], () => {
     write_file("school.json", school_json.replace("12:00", "12:30"))
