@@ -45,6 +45,28 @@ test "a sign-in belongs to the half day that its time falls in" {
   expect attendance.has_signed_in("ana", pm(10)) == not is_morning
 }
 
+type Minute = Int where 0 <= it < 60
+
+test "however a time is written, it signs a child in just when it's 06:00 or later" (
+  minute: Minute,
+) {
+  for hour in 0..24 {
+    for digits in ["{hour}", hour.zero_pad(2)] {
+      for seconds in ["", ":00", ":59.999"] {
+        row = "2024-09-09,ana,{digits}:{minute.zero_pad(2)}{seconds}"
+        attendance = merged([sign_in_headings + row]) catch _ {
+          expect hour < 6
+          continue
+        }
+
+        expect hour >= 6
+        expect attendance.has_signed_in("ana", am(9)) == (hour < 12)
+        expect attendance.has_signed_in("ana", pm(9)) == (hour >= 12)
+      }
+    }
+  }
+}
+
 test "a sign-in can be voided, and one that can't be right is refused" {
   text = sign_in_headings + "2024-09-10,ana,09:05\n2024-09-10,ana,void"
   expect not merged([text]).has_signed_in("ana", am(10))
