@@ -107,9 +107,10 @@ fn parse_session(text: Str) -> Session {
   Session.from_name(text.lower_ascii()) else fail Refusal("the session must be am or pm")
 }
 
-// Spreadsheets drop the zero of 09:05. But 1:15 probably means 13:15, so that's refused.
+// Spreadsheets drop the zero of 09:05. A time before 06:00, such as 1:15 or 01:15, probably means
+// the afternoon, so it's refused.
 fn parse_time(text: Str) -> TimeOfDay {
-  padding = if text.get(0) is some('6'..='9') { "0" } else { "" }
-  TimeOfDay.parse("{padding}{text}")
-    else fail Refusal("the time must be on the 24-hour clock, such as 09:05 or 13:15, or be void")
+  padding = if text.get(1) == ':' { "0" } else { "" }
+  if TimeOfDay.parse("{padding}{text}") is some(time) and time.hour >= 6 { return time }
+  fail Refusal("the time must be on the 24-hour clock, such as 09:05 or 13:15, or be void")
 }
