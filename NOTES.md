@@ -1,33 +1,7 @@
 # Notes
 
 ## Open questions
-The spec doesn't settle these. Each says what the program does for now.
-
-- **Does a family's stage ever lapse?** It lasts for the school year, however well the children
-  attend afterward. Only a withdrawn letter lowers it.
-- **Are siblings' absences added together?** No. Thresholds apply to each child, but the stage is the
-  household's, so a second letter can be about a different child than the first.
-- **Does a sterner letter need new absences?** No. It's due if a child is at its threshold once the
-  response period has ended.
-- **Is a response period in school days?** It's in calendar days, so it runs through a holiday.
-  The example school's reminder of December 20 can be followed by a warning before school reopens.
-- **Does a sign-in count while the class's register is missing?** It's kept, as a note is, but the
-  half day stays unmarked until the register comes.
-- **May a mailing be backdated?** Yes. `sent` takes `--today` on trust, so that a mailing can be
-  recorded late. If the letter really went out later, its response period ends too soon. Always
-  using the real date would rule that out.
-- **What if a letter went to the wrong household?** Correcting pupils.csv looks like a move, so the
-  letter isn't flagged and that family keeps its stage. It could be withdrawn instead, but then it
-  would be after a real move too.
-- **Whose is a mark after a backdated change of class?** It stays with the child. So an absence from
-  the old class still counts, and the new class's missing register is reported as having no mark for
-  the other children. Tying marks to a class would instead lose them whenever one is renamed.
-- **Can a mark be taken back?** It can only be replaced, so a register that's entered under the wrong
-  date stops that day's from being missing. Marks could have a `void`, as notes do.
-- **Is yesterday's absence called about?** No, even if the afternoon's register only came today.
-- **Do letters stop with the school year?** No. Its last window stays open, so they're still drafted.
-- **May a letter be dropped or retitled once it's been mailed?** Only dropped from the end of the
-  list. Anything more would need a lasting id for each letter in school.json.
+None.
 
 ## Rules that must always hold
 1. A register that wasn't handed in is reported as missing, and makes nobody present or absent.
@@ -39,20 +13,32 @@ The spec doesn't settle these. Each says what the program does for now.
 5. No letter goes out over a day that has been excused: an unsent one is canceled, and a mailed one
    is flagged.
 6. A run saves all that it was given or none of it, and never loses what another run saved.
+7. A half day whose mark was taken back is reported as unmarked, and nobody is called or written to
+   over it.
+8. No family gets a sterner letter until the date that `sent` gave them to respond by has passed, and
+   that date never gives them less time than the letter promised.
 
 ## Other rules
 - A register is missing if nobody in the class has a mark. Otherwise the children that it leaves out
   are listed, and a blank mark leaves a child out. Both are reported until they're filled, all year.
 - Today's afternoon registers aren't missing until the school's `morning_ends`.
+- A mark stays with the child after a backdated change of class. So an absence from the old class
+  still counts, and the new class's missing register is reported as having no mark for the others.
+- A sign-in or a note is kept while its half day is unmarked, and applies when a mark comes.
 - A sign-in before `morning_ends` is for the morning, and any other for the afternoon. Changing that
   setting doesn't move the sign-ins that have been merged.
 - A child who turns up in the afternoon needs no call, but the morning still counts as an absence.
+- Only today's absences are called about, even if yesterday afternoon's register only came today.
 - A note may be for days to come, but has to lie in the school year and cover an enrolled school day.
   Registers and sign-ins have to be for an enrolled school day that has come. Today's afternoon
   marks are refused until `morning_ends`, and a sign-in until the computer's clock reaches its time.
 - The mark or note that was merged last wins, even if it's from an old file handed in again. But one
   file that gives a child two different marks for a half day is refused.
+- A `void` mark is checked as any other is, and counts as one of those two. Its half day is then
+  reported as if the mark had never come. Where there's no mark, it changes nothing.
 - A void note takes back every earlier note for its half days.
+- Thresholds apply to each child, and siblings' absences aren't added together. But the stage is the
+  household's, so a second letter can be about a different child than the first.
 - A household has at most one draft, which names each enrolled child who was at its threshold when
   it was drafted.
 - A draft doesn't take in later absences. It's canceled if a day that it cites stops counting, the
@@ -60,13 +46,23 @@ The spec doesn't settle these. Each says what the program does for now.
   household or falls under the threshold. If a letter is still due, one with a new id replaces it.
 - A canceled letter can't be printed or recorded as sent. Nor does a draft print if the next
   `morning` would cancel it, though `sent` still accepts it, since it may already have gone out.
-- A corrected mark, a sign-in, a closure or a change of enrollment dates affects letters as a note does.
+- A corrected or void mark, a sign-in, a closure or a change of enrollment dates affects letters as a
+  note does.
 - Any correction to a day that a mailed letter cites flags it. It's also withdrawn if no child is at
   its threshold on the cited days that are left. Later absences don't keep it standing.
 - Undoing the correction restores the letter, unless the family has been told that it's withdrawn.
-- A family's stage is that of its sternest mailed letter that isn't withdrawn.
+- A family's stage is that of its sternest mailed letter that isn't withdrawn. It lasts for the
+  school year, however well the children attend afterward.
+- A sterner letter needs no new absences. It's due if a child is at its threshold once the response
+  period has ended.
+- A response period is counted in calendar days. If the last isn't a school day, it runs through the
+  next school day, or ends as counted if the year has none left.
+- That date is fixed when `sent` records the mailing, and no later change to the calendar moves it.
+  A mailing that was recorded before periods ran on to a school day keeps the date that it was given.
+- `sent` takes `--today` on trust, so that a mailing can be recorded late.
 - No letter is drafted during any response period, even a withdrawn letter's. A period includes its
   last day, and keeps the length that the letter promised if the settings change.
+- Letters are still drafted after the school year ends, from its last window.
 - Nothing follows the last letter in school.json. Letters can be taken off the end of that list at
   any time. They're told apart by title alone, so moving two of the same title goes unnoticed.
 - A roster without a pupil or household that's in the record is refused, and so is a school year

@@ -72,6 +72,10 @@ program keeps record.json beside them.
 - **pupils.csv** has `pupil,name,household,class,from,to`. Leave the dates blank for the whole year.
   A pupil who changes class has a row for each. Keep the rows of those who leave.
 
+**Moving a child to another household doesn't flag the letters already mailed, or lower the first
+household's stage.** That's so even if you're correcting a mistake, so if a letter went to the wrong
+family, you have to tell them yourself.
+
 ## The morning's files
 
 These are CSV in UTF-8, with dates as 2024-09-05. A file's headings say what kind it is, so it can
