@@ -87,11 +87,13 @@ mark (`"`) reads, and it would swallow the rows below it, so the file is refused
 
 | Kind | Columns | Values |
 |-|-|-|
-| Registers | `date,session,class,pupil,mark` | The session is `am` or `pm`, and the mark `present`, `late` or `absent`. |
+| Registers | `date,session,class,pupil,mark` | The session is `am` or `pm`, and the mark `present`, `late`, `absent`, or `void` to take back a mark. |
 | Sign-ins | `date,pupil,time` | A time from `06:00` on, such as `09:20` or `13:15`, or `void` to take back that day's. |
 | Notes | `pupil,from,to,session,decision,reason` | A blank `to` means one day, and a blank session all day. The decision is `excused`, `unexcused`, or `void` to take back a note. |
 
-To correct a mark or a note, hand in a new one. Enter what a parent says by phone as a note.
+To correct a mark or a note, hand in a new one. If a register was entered under the wrong date, hand
+in those rows again as `void`, and that day's is missing once more. Enter what a parent says by phone
+as a note.
 
 | Status | Meaning | Call home | Counts toward letters |
 |-|-|-|-|

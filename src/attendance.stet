@@ -156,6 +156,22 @@ pub fn Attendance.set_mark(edit self, pupil: Str, half_day: HalfDay, mark: Mark)
   @marks.get_or_insert(pupil, Map())[half_day] = mark
 }
 
+// Takes back a mark that was entered by mistake. Its sign-ins and notes wait for the next one.
+pub fn Attendance.void_mark(edit self, pupil: Str, half_day: HalfDay) {
+  claim @mark(pupil, half_day) is none
+  claim every other: Text, when: HalfDay {
+    (other == pupil and when == half_day) or @mark(other, when) == (old self).mark(other, when)
+  }
+
+  claim identical(@sign_ins, old @sign_ins) and identical(@notes, old @notes)
+
+  edit marks = @marks.get(pupil) else return
+  marks.swap_remove(half_day)
+
+  // An empty entry would still count among the `pupils`, who have to stay on the roster.
+  if marks.is_empty() { @marks.swap_remove(pupil) }
+}
+
 pub fn Attendance.sign_in(edit self, pupil: Str, half_day: HalfDay) {
   claim identical(@marks, old @marks) and identical(@notes, old @notes)
   claim every other: Text, when: HalfDay {

@@ -15,15 +15,23 @@ RegisterRow is csv.Csv
 SignInRow is csv.Csv
 NoteRow is csv.Csv
 
+// What one register says of each pupil's half day: a mark, or none for `void`.
+type Given = Map<(Text, HalfDay), Mark?>
+
 // A file's headings say which of the three kinds it is. If it's refused, its good rows may have
 // been merged, so the caller mustn't save the attendance.
 pub fn merge(edit attendance: Attendance, office: Office, name: Str, text: Str) {
   file = Sheet(name, text)
   match ["mark", "time", "decision"].filter(heading => file.has_column(heading)) {
     ["mark"] => {
-      var given = Map<(Text, HalfDay), Mark>()
+      var given = Given()
       file.each_row<RegisterRow>(row => collect_mark(edit given, office, row))
-      for (pupil, half_day), mark in given { attendance.set_mark(pupil, half_day, mark) }
+      for (pupil, half_day), entry in given {
+        match entry {
+          some(mark) => attendance.set_mark(pupil, half_day, mark)
+          none => attendance.void_mark(pupil, half_day)
+        }
+      }
     }
     ["time"] => file.each_row<SignInRow>(row => merge_sign_in(edit attendance, office, row))
     ["decision"] =>
@@ -37,12 +45,11 @@ pub fn merge(edit attendance: Attendance, office: Office, name: Str, text: Str) 
   }
 }
 
-fn collect_mark(edit given: Map<(Text, HalfDay), Mark>, office: Office, row: RegisterRow) {
+fn collect_mark(edit given: Given, office: Office, row: RegisterRow) {
   // A line of the form that the teacher hasn't filled in says nothing.
   if row.mark.is_empty() { return }
 
-  mark = Mark.from_name(row.mark.lower_ascii())
-    else fail Refusal("the mark must be present, late or absent")
+  mark = parse_mark(row.mark)
   half_day = HalfDay { date: row.date, session: parse_session(row.session) }
   class = expected_class(office, row.pupil, row.date)
   if class != row.class {
@@ -101,6 +108,14 @@ fn expected_class(office: Office, pupil: Str, date: Date) -> Text {
   if not office.school.calendar.is_school_day(date) { fail Refusal("{date} isn't a school day") }
   office.roster.pupil(pupil).class_on(date)
     else fail Refusal("pupil {pupil} isn't enrolled on {date}")
+}
+
+fn parse_mark(text: Str) -> Mark? {
+  name = text.lower_ascii()
+  if name == "void" { return none }
+  mark =
+    Mark.from_name(name) else fail Refusal("the mark must be present, late or absent, or be void")
+  mark
 }
 
 fn parse_session(text: Str) -> Session {

@@ -20,7 +20,8 @@ test "a register marks just the rows that are filled in, and a later one correct
 }
 
 test "one file can't mark a child both ways" {
-  text = register_headings + "2024-09-10,am,1A,ana,absent\n2024-09-10,am,1A,ana,present\n"
+  (first, second) = each(("absent", "present"), ("absent", "void"), ("void", "late"))
+  text = register_headings + "2024-09-10,am,1A,ana,{first}\n2024-09-10,am,1A,ana,{second}\n"
   expect reasons(() => { _ = merged([text]) })
     == ["in.csv: line 3: pupil ana has two different marks for 2024-09-10 am"]
 }
@@ -33,9 +34,20 @@ test "a mark that can't be right is refused" {
     ("2024-09-10,am,1A,dev,absent", "pupil dev is in class 3B on 2024-09-10, not 1A"),
     ("2024-09-10,am,1A,zed,absent", "pupil zed isn't in pupils.csv"),
     ("2024-09-10,,1A,ana,absent", "the session must be am or pm"),
-    ("2024-09-10,am,1A,ana,x", "the mark must be present, late or absent"),
+    ("2024-09-10,am,1A,ana,x", "the mark must be present, late or absent, or be void"),
   )
-  expect_refused(register_headings, row, reason)
+  expect_refused(register_headings, row.replace("absent", each("absent", "void")), reason)
+}
+
+test "a void leaves the attendance as if the mark had never come, or as it is if none did" {
+  others = [
+    register_headings + "2024-09-10,am,1A,cy,absent\n" + each("", "2024-09-10,pm,1A,ana,late"),
+    sign_in_headings + each("", "2024-09-10,ana,09:05"),
+    note_headings + each("", "ana,2024-09-10,,,excused,flu"),
+  ]
+  mistake = register_headings + "2024-09-10,am,1A,ana,{each("", "present", "late", "absent")}"
+  void = register_headings + "2024-09-10,am,1A,ana,Void\n2024-09-10,am,1A,ana,void"
+  expect merged(others + [mistake, void]) == merged(others)
 }
 
 test "a sign-in belongs to the half day that its time falls in" {

@@ -245,6 +245,55 @@ test "a partly corrected letter still stands, and `told` clears just the letters
   })
 }
 
+test "voiding a register makes it missing again, and corrects the letters that cite it"
+    with scenarios {
+  in_school(() => {
+    rows = ["am,1A,ana,absent", "am,1A,cy,present", "pm,1A,ana,absent", "pm,1A,cy,present"]
+    write_file("more.csv", register_headings + rows.map(row => "2024-09-03,{row}\n").join(""))
+    write_file(
+      "void.csv",
+      register_headings + "2024-09-03,pm,1A,ana,void\n2024-09-03,pm,1A,cy,void",
+    )
+    _ = output(3, "morning 1A.csv more.csv")
+    _ = output(3, "sent H1-1")
+    expect output(9, "morning").contains("H1-2  Warning")
+
+    printed = output(9, "morning void.csv")
+    expect printed.contains("2024-09-03 pm  1A  not handed in")
+    expect printed.ends_with("""
+      Corrections made by this run:
+        Ana Diaz (ana)  2024-09-03 pm  was unexplained, now unmarked
+        Cy Okafor (cy)  2024-09-03 pm  was present, now unmarked
+
+      Letters canceled today, not to be mailed:
+        H1-2  Warning  Rosa Diaz  a day that it cites was excused or corrected
+
+      Mailed letters to correct with the family:
+        H1-1  Reminder  Rosa Diaz  555-0101  still stands; wrong about Ana Diaz on 2024-09-03 pm
+
+      Letters to mail: none
+
+      """)
+  })
+}
+
+test "a void mark stops the call and withdraws the letter, and its sign-in waits for a new mark"
+    with scenarios {
+  in_school(() => {
+    marks = read_file("1A.csv") else panic("the register was written")
+    write_file("void.csv", marks.replace("absent", "void"))
+    _ = output(2, "morning 1A.csv late.csv")
+    _ = output(2, "sent H1-1")
+
+    printed = output(2, "morning void.csv")
+    expect printed.contains("to call: none") and printed.contains("555-0101  withdrawn")
+    expect output(2, "pupil cy").contains("2024-09-02 am  unmarked")
+
+    _ = output(2, "morning 1A.csv")
+    expect output(2, "pupil cy").contains("2024-09-02 am  late")
+  })
+}
+
 test "a canceled or unknown letter can't be sent" with scenarios {
   in_school(() => {
     _ = output(2, "morning 1A.csv")

@@ -15,13 +15,17 @@ import ./samples {
 type DaysAgo = Int where -1 <= it <= 12
 type Days = Int where 0 <= it <= 12
 
-data MarkRow { child: Child, ago: DaysAgo, session: Session, mark: Mark? }
+// What's written in a register's mark column.
+type Entry = blank | void | marked(Mark)
+
+data MarkRow { child: Child, ago: DaysAgo, session: Session, mark: Entry }
 data SignInRow { child: Child, ago: DaysAgo, time: Time? }  // With no time, it's void.
 data NoteRow { child: Child, ago: DaysAgo, more: Days, session: Session?, decision: Decision }
 
 type Step =
   | stay_home(Child)  // for the next three days
   | registers(List<MarkRow>)
+  | take_back(Child, DaysAgo)  // both of that day's marks
   | sign_ins(List<SignInRow>)
   | notes(List<NoteRow>)
   | wait(Days)
@@ -123,22 +127,28 @@ fn Trial.was_due(self, child: Child, day: Int) -> Bool {
 }
 
 fn Trial.hand_in_registers(edit self, rows: [MarkRow]) {
-  var lines = List<Line>(), given = Map<Slot, Mark>()
+  var lines = List<Line>(), given = Map<Slot, Entry>()
   for row in rows {
     day = @facts.today - row.ago
     class = @facts.class(row.child, day) else "1A"
     start = "{sep(day)},{row.session.name},{class},{row.child.name}"
-    if row.mark is some(mark) {
-      is_good = @was_due(row.child, day)
-        and @facts.has_begun(day, row.session)
-        and given.get_or_insert((row.child, day, row.session), mark) == mark
-      lines.push(("{start},{mark.name}", is_good))
-    } else {
+    if row.mark == :blank {
       lines.push(("{start},", true))
+      continue
     }
+
+    is_good = @was_due(row.child, day)
+      and @facts.has_begun(day, row.session)
+      and given.get_or_insert((row.child, day, row.session), row.mark) == row.mark
+    word = if row.mark is :marked(mark) { mark.name } else { "void" }
+    lines.push(("{start},{word}", is_good))
   }
 
-  for slot, mark in given { @facts.marks[slot] = mark }
+  for slot, entry in given {
+    @facts.marks.swap_remove(slot)
+    if entry is :marked(mark) { @facts.marks[slot] = mark }
+  }
+
   @hand_in(register_headings, lines)
 }
 
@@ -192,10 +202,12 @@ fn Trial.perform(edit self, step: Step) {
         child,
         ago: 0,
         session,
-        mark: :absent,
+        mark: :marked(:absent),
       }))
     }
     :registers(rows) => @hand_in_registers(rows)
+    :take_back(child, ago) =>
+      @hand_in_registers(Session.all.map(session => MarkRow { child, ago, session, mark: :void }))
     :sign_ins(rows) => @hand_in_sign_ins(rows)
     :notes(rows) => @hand_in_notes(rows)
     :wait(days) => if days > 0 { @move_clock(days, :morning) }
@@ -405,7 +417,7 @@ test "the record and the report match a plain model" (head: Head, steps: List<St
 
 // Generated steps seldom pile up on one child's day, which is what decides a call.
 test "so does the call list, whatever comes in about a child today" {
-  marks: List<Mark?> = [none, :present, :late, :absent]
+  marks: List<Entry> = [:blank, :marked(:present), :marked(:late), :marked(:absent)]
   times: List<Time?> = [none, :morning, :late_morning, :afternoon, :late_afternoon]
   _ = play([
     :wait(1),
@@ -424,6 +436,20 @@ test "so does the call list, whatever comes in about a child today" {
         decision: each(Decision.all),
       },
     ]),
+  ])
+}
+
+test "and whichever of today's marks is taken back" {
+  _ = play([
+    :wait(1),
+    :afternoon,
+    :registers(Session.all.map(session => MarkRow {
+      child: :ana,
+      ago: 0,
+      session,
+      mark: :marked(each(Mark.all)),
+    })),
+    :registers([MarkRow { child: :ana, ago: 0, session: each(Session.all), mark: :void }]),
   ])
 }
 
