@@ -45,9 +45,9 @@ Mail the letter. The next day a note comes, which withdraws it, and you tell the
 |-|-|
 | `morning [FILE...]` | Merges the files in order, reviews the letters and prints the report. Run it as often as files come in. |
 | `print [LETTER...]` | Prints these unsent letters, or all of them, with a page break between them. |
-| `sent LETTER...` | Records that they were mailed today, which starts their response periods. Do this as you mail them. |
+| `sent LETTER...` | Records that they were mailed today, and shows the date that each family has to respond by. Do this as you mail them. |
 | `told LETTER...` | Records that the family knows of a mailed letter's corrections, which clears its flag. |
-| `household ID` | Shows a household's stage, and what became of each of its letters. |
+| `household ID` | Shows a household's stage, and what became of each of its letters, with their dates. |
 | `pupil ID` | Shows the status of each of a pupil's half days. |
 
 `--dir FOLDER` names the school's folder, if it isn't the current one. `--today DATE` is for catching
@@ -68,6 +68,8 @@ program keeps record.json beside them.
   Monday to Friday. If you start partway through a year, begin the calendar on that day.
   Once a letter has been mailed to anyone, no other title can take its place in the list that year.
   Its words, threshold and period can still change.
+  A response period that would end on a day with no school runs through the next school day, if the
+  year has one. `sent` fixes that date, and later changes to the calendar don't move it.
 - **households.csv** has the columns `household,name,phone,address`.
 - **pupils.csv** has `pupil,name,household,class,from,to`. Leave the dates blank for the whole year.
   A pupil who changes class has a row for each. Keep the rows of those who leave.

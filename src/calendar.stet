@@ -44,6 +44,16 @@ pub fn Calendar.is_school_day(self, date: Date) -> Bool {
   @year.has(date) and date.weekday() <= 5 and not @closed.any(closure => closure.has(date))
 }
 
+// The first school day that isn't before `date`, if the year has one.
+pub fn Calendar.school_day_from(self, date: Date) -> Date? {
+  claim if result is some(found) { found >= date and @is_school_day(found) }
+  claim every other: Date {
+    if other >= date and @is_school_day(other) { result is some(found) and found <= other }
+  }
+
+  date.through(@year.to).first_where(day => @is_school_day(day))
+}
+
 // Every half day of school from the start of the year to the end of `last`, in order.
 pub fn Calendar.half_days_through(self, last: Date) -> List<HalfDay> {
   claim every half_day: HalfDay {

@@ -15,6 +15,14 @@ test "each school day has a morning and an afternoon" {
   expect september().half_days_through(date("9999-12-31")).size == 26
 }
 
+test "the next school day is past any weekend or closure, and within the year" {
+  expect september().school_day_from(sep(13)) == sep(13)
+  expect september().school_day_from(sep(14)) == sep(23)
+  expect september().school_day_from(sep(1)) == sep(3)
+  expect september().school_day_from(sep(28)) is none
+  expect Calendar { year: days(3, 27), closed: [days(23, 27)] }.school_day_from(sep(21)) is none
+}
+
 test "the window counts school days, and today is one of them" {
   expect september().window_start(sep(24), 1) == sep(24)
   expect september().window_start(sep(24), 3) == sep(13)

@@ -1,6 +1,7 @@
 // One household's letters, and the rules for when the next may go out.
 import json { Json }
 import time { Date }
+import ./calendar { Calendar }
 import ./letter { Absence, Letter, Mailed, reaching, tally }
 import ./school { Notice }
 
@@ -140,6 +141,7 @@ pub spec fn Family.has_same_mailings(self, other: Family) -> Bool {
   @mailed.size == other.mailed.size and every i in 0..@mailed.size {
     @mailed[i].letter == other.mailed[i].letter
       and @mailed[i].sent_on == other.mailed[i].sent_on
+      and @mailed[i].extra_days == other.mailed[i].extra_days
       and @mailed[i].told == other.mailed[i].told
   }
 }
@@ -246,16 +248,16 @@ fn Family.due(self, notices: [Notice], recent: [Absence], today: Date) -> Letter
 
 pub type NotMailed = no_draft | too_soon
 
-pub fn Family.mail_draft(edit self, today: Date) {
+pub fn Family.mail_draft(edit self, today: Date, calendar: Calendar) {
   claim succeeds
     == (old @draft is not none and (old @mailed).all(mailed => mailed.has_period_ended(today)))
   claim if succeeds and old @draft is some(letter) {
-    @draft is none and @mailed == old @mailed + [Mailed { letter, sent_on: today }]
+    @draft is none and @mailed == old @mailed + [Mailed(letter, today, calendar)]
   }
 
   if not @mailed.all(mailed => mailed.has_period_ended(today)) { fail NotMailed.too_soon }
   letter = @draft.take() else fail NotMailed.no_draft
-  @mailed.push(Mailed { letter, sent_on: today })
+  @mailed.push(Mailed(letter, today, calendar))
 }
 
 // Records that the family has been told of the corrections to `mailed[at]`, which clears its flag.

@@ -1,5 +1,5 @@
 // The sample school's letters take 2, 4 and 6 half days, and allow 3, 5 and 2 days for a response.
-import ./samples { am, sample_school, sep }
+import ./samples { am, days, sample_school, sep }
 
 fn mornings(pupil: Str, from: Int, to: Int) -> List<Absence> {
   List.filled_by(to - from + 1, i => Absence { pupil, half_day: am(from + i) })
@@ -9,12 +9,15 @@ fn Family.see(edit self, absences: [Absence], day: Int) {
   @review(sample_school().letters, Set.of(absences), absences, sep(day))
 }
 
+// This year has no school days left, so each period ends as it's counted.
+fn Family.mail(edit self, day: Int) { @mail_draft(sep(day), Calendar { year: days(0, 0) }) }
+
 // A family that was mailed a letter about these absences on each of these days.
 fn written_to(absences: [Absence], days: [Int]) -> Family {
   var family = Family()
   for day in days {
     family.see(absences, day)
-    family.mail_draft(sep(day))
+    family.mail(day)
   }
 
   family
@@ -36,13 +39,28 @@ test "however many absences there are, each letter waits for the one before it" 
   family.see(absences, 20)
   expect family.draft?.stage == 1
 
-  family.mail_draft(sep(20))
+  family.mail(20)
   family.see(absences, 23)
-  expect family.mail_draft(sep(24)) fails :no_draft
+  expect family.mail(24) fails :no_draft
 
   family.see(absences, 24)
   expect family.draft?.stage == 2
-  expect family.mail_draft(sep(23)) fails :too_soon
+  expect family.mail(23) fails :too_soon
+}
+
+test "a period that runs on to a school day holds up the next letter, withdrawn or not" {
+  absences = mornings("ana", 1, 9)
+  var family = Family()
+  family.see(absences, 10)
+  family.mail_draft(sep(10), sample_school().calendar)  // The 13th to the 16th are closed.
+
+  left = each(absences, mornings("ben", 1, 9))
+  family.see(left, 17)
+  expect family.draft is none
+
+  family.see(left, 18)
+  expect family.mail(17) fails :too_soon
+  family.mail(18)
 }
 
 test "a sterner letter needs its own threshold, and nothing follows the last" {

@@ -1,6 +1,6 @@
 // A letter, the absences that call for one, and what corrections do to one that's been mailed.
 import time { Date }
-import ./calendar { HalfDay }
+import ./calendar { Calendar, HalfDay }
 import ./school { Count, Notice }
 
 // A half day that counts toward a letter.
@@ -56,15 +56,57 @@ pub fn reaching(absences: [Absence], threshold: Int) -> List<Absence> {
 pub data Mailed {
   letter: Letter,
   sent_on: Date,
+  extra_days: Size = 0,           // added to the letter's period, so that it ends on a school day
   corrected: List<Absence> = [],  // what it cites that no longer counts
   told: List<Absence> = [],       // the corrections that the family has been told of
 }
 
-pub fn Mailed.has_period_ended(self, today: Date) -> Bool {
-  // The family has the whole of the last day to respond.
-  claim result == (today.day_number() > @sent_on.day_number() + @letter.notice.response_days)
+// The response period is fixed here, by the calendar as it is on the day of the mailing.
+pub fn Mailed.new(take letter: Letter, sent_on: Date, calendar: Calendar) -> Mailed {
+  claim result == Mailed { letter: old letter, sent_on, extra_days: result.extra_days }
+  claim result.runs_to_school_day(calendar)
 
-  time.days_between(@sent_on, today) > @letter.notice.response_days
+  var extra_days: Size = 0
+  if sent_on.plus_days(letter.notice.response_days) is some(counted)
+      and calendar.school_day_from(counted) is some(last_day) {
+    extra_days = time.days_between(counted, last_day)
+  }
+
+  Mailed { letter, sent_on, extra_days }
+}
+
+// The period ends on the first school day that gives the family all the days that the letter
+// promised, or as counted if there's no such day.
+pub spec fn Mailed.runs_to_school_day(self, calendar: Calendar) -> Bool {
+  promised = @sent_on.day_number() + @letter.notice.response_days
+  if @respond_by() is some(last_day) and calendar.is_school_day(last_day) {
+    every date: Date {
+      if promised <= date.day_number() and date < last_day { not calendar.is_school_day(date) }
+    }
+  } else {
+    @extra_days == 0 and every date: Date {
+      if promised <= date.day_number() { not calendar.is_school_day(date) }
+    }
+  }
+}
+
+// The last day of the response period, or none if that's after the year 9999.
+pub fn Mailed.respond_by(self) -> Date? {
+  // It never gives the family less time than the letter promised.
+  claim if result is some(last_day) {
+    last_day.day_number() >= @sent_on.day_number() + @letter.notice.response_days
+  }
+
+  @sent_on.plus_days(@letter.notice.response_days + @extra_days)
+}
+
+pub fn Mailed.has_period_ended(self, today: Date) -> Bool {
+  // The family has the whole of the last day to respond, and that's the date that they're given.
+  claim result
+    == (today.day_number() > @sent_on.day_number() + @letter.notice.response_days + @extra_days)
+  claim result == (@respond_by() is some(last_day) and today > last_day)
+
+  time.days_between(@sent_on, today) > @letter.notice.response_days + @extra_days
 }
 
 pub fn Mailed.is_flagged(self) -> Bool {
@@ -102,6 +144,7 @@ pub fn Mailed.is_disregarded(self) -> Bool {
 // `counted` has every absence of the year that still counts.
 pub fn Mailed.reviewed(self, counted: Set<Absence>) -> Mailed {
   claim result.letter == @letter and result.sent_on == @sent_on and result.told == @told
+  claim result.extra_days == @extra_days
   claim result.owns_up(counted) and result.is_fairly_flagged(counted)
   claim if @is_disregarded() {
     result == self

@@ -77,9 +77,7 @@ fn print(dir: Path, office: Office, ids: [LetterId]) -> Text {
 fn sent(dir: Path, office: Office, ids: [LetterId]) -> Text {
   folder.change_record(dir, office, (edit record) => {
     var output = ""
-    for id in ids {
-      output += report.sent(id, record.mark_sent(id, office.today))
-    }
+    for id in ids { output += report.sent(id, record.mark_sent(id, office)) }
 
     output
   })

@@ -153,6 +153,77 @@ test "the sterner letter comes the day after the response period, even for a sib
   })
 }
 
+// The school is shut from December 23 to January 3, and Ana has missed the week before.
+fn before_the_holiday() {
+  write_file("school.json", holiday_school_json)
+  var rows: Text = register_headings
+  for day in 16..=20 {
+    rows += "2024-12-{day},am,1A,ana,absent\n2024-12-{day},pm,1A,ana,absent\n"
+  }
+
+  write_file("week.csv", rows)
+  _ = output(december_20, "morning week.csv")
+}
+
+const holiday_school_json = school_json
+  .replace("2024-12-20", "2025-06-13")
+  .replace("2024-09-13", "2024-12-23")
+  .replace("2024-09-16", "2025-01-03")
+  .replace(`"response_days": 3`, `"response_days": 10`)
+  .replace(`"window_days": 10`, `"window_days": 30`)
+
+const december_20 = 111
+const january_6 = 128
+
+test "a period that would end in a holiday runs through the next school day" with scenarios {
+  in_school(() => {
+    before_the_holiday()
+    expect output(december_20, "print").contains("Please respond within 10 days.")
+    mailing = "mailed on 2024-12-20, response due by 2025-01-06\n"
+    expect output(december_20, "sent H1-1") == "H1-1: {mailing}"
+
+    // It makes no difference if the holiday is then shortened or lengthened.
+    holiday_ends = each("2025-01-03", "2024-12-27", "2025-01-10")
+    write_file("school.json", holiday_school_json.replace("2025-01-03", holiday_ends))
+    expect output(january_6, "sent H1-1") == "H1-1: {mailing}"
+    expect output(january_6, "morning").ends_with("Letters to mail: none\n")
+    expect output(january_6, "household H1").ends_with(mailing)
+    expect output(january_6 + 1, "morning")
+      .ends_with("H1-2  Warning  Rosa Diaz  Ana Diaz: 10 half days\n")
+  })
+}
+
+test "a mailing that an older version recorded keeps its date" with scenarios {
+  in_school(() => {
+    before_the_holiday()
+    _ = output(december_20, "sent H1-1")
+    saved = read_file("record.json") else panic("the record was saved")
+    write_file("record.json", saved.replace(`"extra_days":7,`, ""))
+
+    expect output(december_20 + 10, "morning").ends_with("Letters to mail: none\n")
+    expect output(december_20 + 10, "household H1").ends_with("response due by 2024-12-30\n")
+    expect output(december_20 + 11, "morning").contains("H1-2  Warning")
+  })
+}
+
+test "a period ends as counted on a school day, or if the year has none left" with scenarios {
+  in_school(() => {
+    (period, last_day) = each(
+      (4, "by 2024-09-06"),
+      (5, "by 2024-09-09"),  // from a Saturday
+      (109, "by 2024-12-20"),
+      (110, "by 2024-12-21"),  // a Saturday, after the year's last day
+      (9_999_999, "after the year 9999"),
+    )
+    write_file(
+      "school.json",
+      school_json.replace(`"response_days": 3`, "\"response_days\": {period}"),
+    )
+    _ = output(2, "morning 1A.csv")
+    expect output(2, "sent H1-1") == "H1-1: mailed on 2024-09-02, response due {last_day}\n"
+  })
+}
+
 test "taking a mailed letter out of school.json doesn't let a family skip the next one"
     with scenarios {
   in_school(() => {
@@ -170,7 +241,7 @@ test "taking a mailed letter out of school.json doesn't let a family skip the ne
     )
 
     write_file("school.json", school_json.replace("Please send a note.", "New words."))
-    expect output(9, "morning").ends_with("H1-2  Warning  Rosa Diaz  Ana Diaz: 6 half days\n")
+    expect output(10, "morning").ends_with("H1-2  Warning  Rosa Diaz  Ana Diaz: 6 half days\n")
   })
 }
 

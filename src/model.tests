@@ -51,6 +51,18 @@ pub fn Facts.school_days(self) -> List<Int> {
   List.filled_by(@today + 1, day => day).filter(day => @is_open(day))
 }
 
+// The date to respond by, for a letter that's mailed today.
+pub fn Facts.deadline(self, rule: Rule) -> Int {
+  counted = @today + rule.response_days
+  var day = counted
+  while is_in_year(day) {
+    if @is_open(day) { return day }
+    day += 1
+  }
+
+  counted
+}
+
 pub fn Facts.class(self, child: Child, day: Int) -> Text? {
   (try @moves[child].last_where(move => move.day <= day)).class
 }
@@ -99,7 +111,7 @@ pub data Paper {
   stage: Int,
   rule: Rule,
   cited: List<Slot>,
-  sent_on: Int = 0,
+  respond_by: Int = 0,
   wrong: List<Slot> = [],
   told: List<Slot> = [],
 }
@@ -151,7 +163,7 @@ pub fn Home.review(edit self, facts: Facts) {
 
   rule = facts.rules.get(next - 1) else return
   cited = recent.filter(slot => is_over(slot.0, recent, rule))
-  is_waiting = @mailed.any(paper => facts.today <= paper.sent_on + paper.rule.response_days)
+  is_waiting = @mailed.any(paper => facts.today <= paper.respond_by)
   if cited.size > 0 and not is_waiting {
     @draft = Paper { number: @mailed.size + @canceled_on.size + 1, stage: next, rule, cited }
   }

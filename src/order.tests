@@ -22,7 +22,7 @@ test "however the list is changed, a family gets its letters in order and once e
   for i, list in lists {
     var titles = List<Text>()
     for title in list { titles.push_unique(title.name) }
-    office.today = sep(2 + 2 * i)
+    office.today = sep(2 + 7 * i)
     office.school.letters =
       titles.map(title => Notice { title, half_days: 1, response_days: 1, text: "" })
 
@@ -36,7 +36,7 @@ test "however the list is changed, a family gets its letters in order and once e
     draft = record.families.get("H1")?.draft
     expect draft?.notice.title == titles.first_where(title => not received.has(title))
     if draft is some(letter) {
-      received.push(record.mark_sent(letter.id("H1"), office.today).letter.notice.title)
+      received.push(record.mark_sent(letter.id("H1"), office).letter.notice.title)
     }
   }
 }

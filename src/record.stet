@@ -330,15 +330,18 @@ spec fn Record.changes_only(self, household: Str, before: Record) -> Bool {
 }
 
 // Starts a letter's response period. Saying so a second time doesn't start it again.
-pub fn Record.mark_sent(edit self, id: LetterId, today: Date) -> Mailed {
+pub fn Record.mark_sent(edit self, id: LetterId, office: Office) -> Mailed {
   spec was = (old self).family(id.household)
 
   // The draft with this id is recorded as mailed today, once the family has had its time. Any other
   // id, such as a canceled letter's, changes nothing.
-  claim if was.draft is some(draft) and draft.number == id.number and was.has_had_time(today) {
+  claim if was.draft is some(draft)
+      and draft.number == id.number
+      and was.has_had_time(office.today) {
     succeeds
       and @family(id.household).draft is none
-      and @family(id.household).mailed == was.mailed + [Mailed { letter: draft, sent_on: today }]
+      and @family(id.household).mailed
+        == was.mailed + [Mailed(draft, office.today, office.school.calendar)]
   } else {
     @family(id.household) == was
   }
@@ -352,7 +355,7 @@ pub fn Record.mark_sent(edit self, id: LetterId, today: Date) -> Mailed {
   letter = @letter(id)
   edit family = @families[id.household]
   if family.draft == letter {
-    family.mail_draft(today) catch e {
+    family.mail_draft(office.today, office.school.calendar) catch e {
       match e {
         :too_soon => fail too_soon(id)
         :no_draft => panic("the letter is the family's draft")

@@ -42,6 +42,7 @@ type Edit =
   | leave(Child, DaysAgo)
   | move_house(Child)
   | close_or_reopen(DaysAgo)
+  | close_ahead(Days, more: Days)
   | set_window(Days)
   | set_letter(at: Few, half_days: Few, response_days: Few)
   | drop_last_letter
@@ -61,6 +62,7 @@ fn Facts.apply(edit self, change: Edit) {
       some(at) => { _ = @closed.remove(at) }
       none => @closed.push(@today - ago)
     }
+    :close_ahead(days, more) => @closed += List.filled_by(more + 1, i => @today + days + i)
     :set_window(days) => @window_days = days + 1
     :set_letter(at, half_days, response_days) => {
       rule = Rule { half_days, response_days }
@@ -214,8 +216,8 @@ fn Trial.perform(edit self, step: Step) {
     :afternoon => @move_clock(0, :afternoon)
     :mail_all => for edit home in @homes {
       paper = home.draft.take() else continue
-      home.mailed.push(Paper { ..paper, sent_on: @facts.today })
-      _ = @record.mark_sent(id_of(home.id, paper), @office.today)
+      home.mailed.push(Paper { ..paper, respond_by: @facts.deadline(paper.rule) })
+      _ = @record.mark_sent(id_of(home.id, paper), @office)
     }
     :tell_all => for edit home in @homes {
       for edit paper in home.mailed {
@@ -257,6 +259,7 @@ fn Trial.compare_record(self) {
     if home.draft is some(paper) and family.draft is some(letter) { expect is_same(paper, letter) }
     for i, paper in home.mailed {
       expect is_same(paper, family.mailed[i].letter)
+      expect family.mailed[i].respond_by() == sep(paper.respond_by)
       expect family.mailed[i].corrected == paper.wrong.map(absence_at)
       expect family.mailed[i].is_flagged() == paper.needs_call()
     }
@@ -400,7 +403,7 @@ const climb: List<Step> = [
   :wait(4),
   :stay_home(:ben),
   :mail_all,
-  :wait(6),
+  :wait(7),
   :mail_all,
 ]
 

@@ -144,7 +144,7 @@ pub fn sent(id: LetterId, mailed: Mailed) -> Text { "{id}: {mailing(mailed)}\n" 
 pub fn told(id: LetterId) -> Text { "{id}: the family has been told of the corrections\n" }
 
 fn mailing(mailed: Mailed) -> Text {
-  match mailed.sent_on.plus_days(mailed.letter.notice.response_days) {
+  match mailed.respond_by() {
     some(last_day) => "mailed on {mailed.sent_on}, response due by {last_day}"
     none => "mailed on {mailed.sent_on}, response due after the year 9999"
   }
