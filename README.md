@@ -113,7 +113,9 @@ lists and letters that are about to be put into words. These hold for every inpu
 
 - **Statuses.** Each enrolled half day of school has exactly one status, and it's unmarked until
   there's a mark for it. The last note about a half day decides whether an absence is excused.
-  Recording a mark, a sign-in or a note changes only what it's about.
+  Recording a mark, a sign-in or a note changes only what it's about. Taking a mark back leaves its
+  half day unmarked, so that it can't be the reason for a call or a draft, and changes no other mark,
+  sign-in or note.
 - **Missing registers.** Every child who should have a mark by now and has none is reported under
   their class, and no other child is. The register is called missing just when nobody in the class
   has a mark.
@@ -128,6 +130,9 @@ lists and letters that are about to be put into words. These hold for every inpu
   longer counts, unless the family has been told of that day, or of enough to withdraw the letter.
   It's flagged over no other day. It's withdrawn just when no child is at its threshold on the days
   that are left. Recording that a family was told clears no other letter's flag.
+- **Response periods.** A mailing's period ends on the first school day that gives the family all the
+  days that the letter promised, or as counted if the year has no such day. It's over only once that
+  date has passed, and no review moves it.
 - **Order.** No letter is recorded as mailed until one of the stage before it has been, and every
   earlier letter's response period has ended. A review drafts none sooner, or on the strength of a
   withdrawn letter, and forgets no mailing. A canceled letter's id never names a later draft.
@@ -148,8 +153,10 @@ Checked on every run, since the files could have been edited:
 Only tested:
 
 - Reading the CSV files and the settings, which rows are refused, and that each row is recorded.
+  That includes ditto marks, sign-ins before 06:00 and reading `void`.
 - Working out today's date and the half of the day, and passing each command its arguments.
 - The words of the report and the letters, and that they show all that was worked out.
+- That a mailing in an older version's record keeps its date.
 - That `print` accepts the drafts that are up to date, and `told` a letter that's flagged.
 - That `print` refuses a draft whose stage, settings or window no longer call for it.
 - That a family gets each title once and in order, however the list of letters is changed.
@@ -158,5 +165,5 @@ Only tested:
 
 The record, the morning's report and the choice of letters to print are also compared with a plain
 model, src/model.tests, over generated weeks of school. Those have files of several rows, bad rows,
-half-day notes, void sign-ins, and changes to the roster, the closures, the window and the letters'
-thresholds and periods. A script runs a whole year of 1,200 pupils.
+half-day notes, void marks and sign-ins, and changes to the roster, the closures, the window and the
+letters' thresholds and periods. A script runs a whole year of 1,200 pupils.

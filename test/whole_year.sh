@@ -1,6 +1,6 @@
 #!/bin/sh
 # Runs each command on a large school's whole year: 1,200 pupils in 600 households, for 192 days.
-# One pupil in ten never comes, and is then excused for all of it.
+# One pupil in ten never comes, and is then excused for all of it. Last, every mark is taken back.
 set -eu
 
 cp "$(dirname "$0")/../example/school.json" .
@@ -44,3 +44,6 @@ expect_lines 60 'withdrawn' morning notes.csv
 expect_lines 60 'has been told' told $letters
 expect_lines 1 'at stage 0' household H0
 expect_lines 384 'excused  ill' pupil 0
+
+sed -E 's/(present|absent)$/void/' registers.csv > voids.csv
+expect_lines $((384 * 48)) 'not handed in' morning voids.csv
