@@ -14,8 +14,10 @@ pub fn Sheet.new(name: Str, text: Str) -> Sheet {
     fail Refusal(located(name, e.line, e.kind.message().text()))
   }
 
-  reasons = dittos(name, separator, reader.line, reader.names)
-  if not reasons.is_empty() { fail Refusal { reasons } }
+  dittos = ditto_lines(reader.names, separator, reader.line)
+  if not dittos.is_empty() {
+    fail Refusal { reasons: dittos.map(line => ditto_at(name, line)) }
+  }
 
   reader.rename_columns(heading => unicode.lower(heading.trim())) catch e {
     fail Refusal(located(name, e.line, e.kind.message().text()))
@@ -36,16 +38,20 @@ pub fn Sheet.each_row<Row: csv.Csv + Owned>(take self, accept: fn(Row) fails Ref
   var reasons = List<Text>()
   loop {
     has_row = @reader.next() catch e {
-      // The cells that were read so far may show that a ditto mark is what broke the row.
-      reasons += dittos(@name, @separator, @reader.line, @reader.row)
+      // The cells that were read so far may show that a ditto mark is what broke the row. Those
+      // after a quote that isn't closed are left over from the row before.
+      for line in ditto_lines(@reader.row, @separator, @reader.line) {
+        if e.kind != :unclosed_quote or line < e.line { reasons.push(ditto_at(@name, line)) }
+      }
+
       reasons.push(located(@name, e.line, e.kind.message().text()))
       break
     }
 
     if not has_row { break }
-    found = dittos(@name, @separator, @reader.line, @reader.row)
-    if not found.is_empty() {
-      reasons += found
+    dittos = ditto_lines(@reader.row, @separator, @reader.line)
+    if not dittos.is_empty() {
+      reasons += dittos.map(line => ditto_at(@name, line))
       continue
     }
 
@@ -65,23 +71,23 @@ pub fn Sheet.each_row<Row: csv.Csv + Owned>(take self, accept: fn(Row) fails Ref
 
 // A ditto mark (") opens a quoted cell, which swallows every row up to the next quote. That cell
 // begins with what followed the mark, a separator or a line break, as a real one hardly ever does.
-// Gives a reason for each such cell in a row that begins on `first_line`.
-fn dittos(file: Str, separator: csv.Separator, first_line: Int, cells: [Text]) -> List<Text> {
-  var reasons = List<Text>(), line = first_line
+// Gives the line where each such cell begins, in a row that begins on `first_line`.
+fn ditto_lines(cells: [Text], separator: csv.Separator, first_line: Int) -> List<Int> {
+  var lines = List<Int>(), line = first_line
   for cell in cells {
     if not cell.has('\n') { continue }
     first = cell[cell.skip(0, " ")]
-    if first == separator or first is '\r' | '\n' {
-      reasons.push(located(file, line, ditto_advice))
-    }
-
+    if first == separator or first is '\r' | '\n' { lines.push(line) }
     line += cell.count("\n")
   }
 
-  reasons
+  lines
 }
 
-const ditto_advice =
-  `a lone " here runs this line into the next ones. If it's a ditto mark, write the value out`
+fn ditto_at(file: Str, line: Int) -> Text {
+  advice =
+    `a lone " here runs this line into the next ones. If it's a ditto mark, write the value out`
+  located(file, line, advice)
+}
 
 fn located(file: Str, line: Int, reason: Str) -> Text { "{file}: line {line}: {reason}" }

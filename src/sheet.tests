@@ -77,3 +77,9 @@ test "each pair of ditto marks is reported once, along with the file's other mis
       "in.csv: line 6: an unquoted cell contains a quote",
     ]
 }
+
+test "a quote that isn't closed neither hides a ditto mark nor repeats it" {
+  (text, line) = each(("a,b,c\n1,2,\"\n1,2,\"\n\"x,2,3\n", 4), ("a,b,c\n1,\",3\n1,\",\"\n", 3))
+  expect reasons(() => { _ = rows_in(text) })
+    == ["in.csv: line 2: {ditto_reason}", "in.csv: line {line}: a quote isn't closed"]
+}
