@@ -17,6 +17,10 @@ None.
    over it.
 8. No family gets a sterner letter until the date that `sent` gave them to respond by has passed, and
    that date never gives them less time than the letter promised.
+9. No letter is drafted or printed over a half day that the family still has time to explain.
+10. An enrolled child's earlier unexplained absence stays on the follow-up list while it's in the
+    window, until their household has been reached about that very half day.
+11. Recording or taking back a call never changes a status or a letter.
 
 ## Other rules
 - A register is missing if nobody in the class has a mark. Otherwise the children that it leaves out
@@ -27,8 +31,17 @@ None.
 - A sign-in or a note is kept while its half day is unmarked, and applies when a mark comes.
 - A sign-in before `morning_ends` is for the morning, and any other for the afternoon. Changing that
   setting doesn't move the sign-ins that have been merged.
-- A child who turns up in the afternoon needs no call, but the morning still counts as an absence.
-- Only today's absences are called about, even if yesterday afternoon's register only came today.
+- A child who turns up in the afternoon is off today's list, but the morning still counts as an
+  absence, and a call that day is about it too. It has no bearing on a sibling's row in today's list.
+- An earlier absence whose register only came today goes on the follow-up list, not on today's.
+- On the follow-up list, a morning is older than that day's afternoon. Ties go by households.csv.
+- A call stays about its half days whatever becomes of them. So one that the household was reached
+  about doesn't come back on the follow-up list if it's excused or corrected, and that's then undone.
+- A household's calls count again for a child who moves back to it.
+- A call can be recorded on a day with no school, and taken back on any later day. Either is an
+  update of the record, so `--today` can't be earlier afterward.
+- Waiting goes by the calendar and `explain_days` as they are now, so a new closure or a larger setting
+  can make a half day wait again. The year's last day is the calendar's `to`, school day or not.
 - A note may be for days to come, but has to lie in the school year and cover an enrolled school day.
   Registers and sign-ins have to be for an enrolled school day that has come. Today's afternoon
   marks are refused until `morning_ends`, and a sign-in until the computer's clock reaches its time.
@@ -41,9 +54,10 @@ None.
   household's, so a second letter can be about a different child than the first.
 - A household has at most one draft, which names each enrolled child who was at its threshold when
   it was drafted.
-- A draft doesn't take in later absences. It's canceled if a day that it cites stops counting, the
-  family's stage or that letter's settings change, or a child that it names leaves the school or the
-  household or falls under the threshold. If a letter is still due, one with a new id replaces it.
+- A draft doesn't take in later absences, or those that stop waiting. It's canceled if a day that it
+  cites stops counting or waits again, the family's stage or that letter's settings change, or a child
+  that it names leaves the school or the household or falls under the threshold, which waiting half
+  days don't help to meet. If a letter is still due, one with a new id replaces it.
 - A canceled letter can't be printed or recorded as sent. Nor does a draft print if the next
   `morning` would cancel it, though `sent` still accepts it, since it may already have gone out.
 - A corrected or void mark, a sign-in, a closure or a change of enrollment dates affects letters as a
@@ -66,4 +80,5 @@ None.
 - Nothing follows the last letter in school.json. Letters can be taken off the end of that list at
   any time. They're told apart by title alone, so moving two of the same title goes unnoticed.
 - A roster without a pupil or household that's in the record is refused, and so is a school year
-  that leaves out a saved register.
+  that leaves out a saved register. A call keeps its household and its children in the record until
+  it's taken back.
