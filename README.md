@@ -70,6 +70,10 @@ program keeps record.json beside them.
   Its words, threshold and period can still change.
   A response period that would end on a day with no school runs through the next school day, if the
   year has one. `sent` fixes that date, and later changes to the calendar don't move it.
+  `explain_days` gives a note time to arrive, and **5 is recommended**. An unexplained half day
+  *waits* until that many school days have come after it: with 2, Tuesday's stops waiting on Thursday.
+  Meanwhile it isn't cited or counted toward a threshold. Nothing waits after the year's last day.
+  It has to be less than `window_days`, and is 0 if it's left out, as it is in the example.
 - **households.csv** has the columns `household,name,phone,address`.
 - **pupils.csv** has `pupil,name,household,class,from,to`. Leave the dates blank for the whole year.
   A pupil who changes class has a row for each. Keep the rows of those who leave.
@@ -104,7 +108,7 @@ as a note.
 | late | Marked late, or marked absent and signed in | | |
 | excused | Absent, with a note that the school accepts | | |
 | unexcused | Absent, with a note that it doesn't | | yes |
-| unexplained | Absent, with no word from home | yes | yes |
+| unexplained | Absent, with no word from home | yes | once it has stopped waiting |
 
 ## What's proved and what's tested
 

@@ -75,12 +75,25 @@ pub fn Calendar.half_days_through(self, last: Date) -> List<HalfDay> {
   half_days
 }
 
+// How many school days have come after `date`, counting today.
+pub spec fn Calendar.school_days_after(self, date: Date, today: Date) -> Int {
+  @year.from.through(min(today, @year.to))
+    .filter(day => @is_school_day(day))
+    .count(day => day > date)
+}
+
 // The first day of the rolling window that holds the last `days` school days, counting today.
 pub fn Calendar.window_start(self, today: Date, days: Size) -> Date {
   // The window is never longer than the school says, and is only shorter as the year begins.
   spec so_far = @year.from.through(min(today, @year.to)).filter(date => @is_school_day(date))
   claim if days > 0 {
     so_far.count(date => date >= result) == min(days, so_far.size)
+  }
+
+  claim every date: Date {
+    if days > 0 and @is_school_day(date) and date <= today {
+      (date >= result) == (@school_days_after(date, today) < days)
+    }
   }
 
   school_days = @year.from.through(min(today, @year.to)).filter(date => @is_school_day(date))

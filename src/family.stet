@@ -7,6 +7,7 @@ import ./school { Notice }
 
 pub table Lapse    | explanation: Str {
   corrected        | "a day that it cites was excused or corrected"
+  waiting_again    | "the family still has time to explain a day that it cites"
   stage_changed    | "a correction to an earlier letter changed the family's stage"
   settings_changed | "the school's settings for this letter changed"
   no_longer_due    | "a child that it names has left, or is now under the threshold"
@@ -82,18 +83,21 @@ pub spec fn Family.is_owed_letter(self, notices: [Notice], recent: [Absence], to
 }
 
 // Whether this is the family's next letter as the school words it now, every day that it cites
-// counts, and every child that it names is at its threshold.
+// counts and isn't waiting, and every child that it names is at its threshold.
 pub spec fn Family.deserves(
   self,
   letter: Letter,
   notices: [Notice],
   counted: Set<Absence>,
+  waiting: Set<Absence>,
   recent: [Absence],
 ) -> Bool {
   letter.stage == @stage() + 1
     and notices.get(letter.stage - 1) == letter.notice
     and every absence in letter.cited {
-      counted.has(absence) and tally(recent, absence.pupil) >= letter.notice.half_days
+      counted.has(absence)
+        and not waiting.has(absence)
+        and tally(recent, absence.pupil) >= letter.notice.half_days
     }
 }
 
@@ -110,6 +114,7 @@ pub spec fn Family.is_up_to_date(
   self,
   notices: [Notice],
   counted: Set<Absence>,
+  waiting: Set<Absence>,
   recent: [Absence],
   today: Date,
 ) -> Bool {
@@ -117,7 +122,7 @@ pub spec fn Family.is_up_to_date(
     mailed.owns_up(counted) and mailed.is_fairly_flagged(counted)
   })
     and if @draft is some(draft) {
-      @deserves(draft, notices, counted, recent)
+      @deserves(draft, notices, counted, waiting, recent)
     } else {
       not @is_owed_letter(notices, recent, today)
     }
@@ -129,11 +134,12 @@ pub spec fn Family.follows(
   before: Family,
   notices: [Notice],
   counted: Set<Absence>,
+  waiting: Set<Absence>,
   recent: [Absence],
   today: Date,
 ) -> Bool {
   @draft == before.draft
-    or (not (before.draft is some(was) and @deserves(was, notices, counted, recent))
+    or (not (before.draft is some(was) and @deserves(was, notices, counted, waiting, recent))
       and (@draft is none or @has_had_time(today)))
 }
 
@@ -147,15 +153,17 @@ pub spec fn Family.has_same_mailings(self, other: Family) -> Bool {
 }
 
 // Brings the letters into line with the attendance. `counted` has every absence of the year that
-// still counts, and `recent` has this household's in the rolling window.
+// still counts, `waiting` has those of them that there's still time to explain, and `recent` has
+// this household's others in the rolling window.
 pub fn Family.review(
   edit self,
   notices: [Notice],
   counted: Set<Absence>,
+  waiting: Set<Absence>,
   recent: [Absence],
   today: Date,
 ) {
-  proved require every absence in recent { counted.has(absence) }
+  proved require every absence in recent { counted.has(absence) and not waiting.has(absence) }
 
   // No letter waits to be mailed over a day that has been excused, and a mailed one is flagged.
   claim if @draft is some(draft) {
@@ -175,10 +183,10 @@ pub fn Family.review(
   }
 
   // A family that's owed a letter has a draft, and no family has one that it doesn't deserve.
-  claim @is_up_to_date(notices, counted, recent, today)
+  claim @is_up_to_date(notices, counted, waiting, recent, today)
 
   // A draft is kept for as long as it's deserved. Otherwise it's put among the canceled ones.
-  claim if old @draft is some(was) and not @deserves(was, notices, counted, recent) {
+  claim if old @draft is some(was) and not @deserves(was, notices, counted, waiting, recent) {
     @canceled.size == (old @canceled).size + 1
       and (old @canceled).is_prefix_of(@canceled)
       and @canceled.last() is some(lapsed)
@@ -194,7 +202,7 @@ pub fn Family.review(
   }
 
   @mailed = @mailed.map(mailed => mailed.reviewed(counted))
-  if @draft is some(letter) and @lapse(letter, notices, counted, recent) is some(why) {
+  if @draft is some(letter) and @lapse(letter, notices, counted, waiting, recent) is some(why) {
     @canceled.push(Canceled { letter, canceled_on: today, why })
     @draft = none
   }
@@ -208,11 +216,13 @@ fn Family.lapse(
   draft: Letter,
   notices: [Notice],
   counted: Set<Absence>,
+  waiting: Set<Absence>,
   recent: [Absence],
 ) -> Lapse? {
-  claim (result is none) == @deserves(draft, notices, counted, recent)
+  claim (result is none) == @deserves(draft, notices, counted, waiting, recent)
 
   if not draft.cited.all(absence => counted.has(absence)) { return :corrected }
+  if draft.cited.any(absence => waiting.has(absence)) { return :waiting_again }
   if draft.stage - 1 != @stage() { return :stage_changed }
   if notices.get(draft.stage - 1) != draft.notice { return :settings_changed }
 

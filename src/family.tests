@@ -6,7 +6,7 @@ fn mornings(pupil: Str, from: Int, to: Int) -> List<Absence> {
 }
 
 fn Family.see(edit self, absences: [Absence], day: Int) {
-  @review(sample_school().letters, Set.of(absences), absences, sep(day))
+  @review(sample_school().letters, Set.of(absences), Set(), absences, sep(day))
 }
 
 // This year has no school days left, so each period ends as it's counted.
@@ -110,11 +110,22 @@ test "a correction cancels a draft, and one with a new number follows if it's st
   expect family.draft is none and family.lapses() == [:corrected, :corrected]
 }
 
+test "only a correction outranks waiting as the reason for canceling a draft" {
+  (first, later) = (mornings("ana", 1, 2), mornings("ana", 20, 23))
+  var family = written_to(first, [2])
+  family.review(sample_school().letters, Set.of(first + later), Set(), later, sep(23))
+
+  // The stage and the settings change too, and nobody is left at the threshold.
+  (counted, why) = each((later[..], Lapse.waiting_again), (later[1..], Lapse.corrected))
+  family.review([], Set.of(counted), Set.of(later[3..]), [], sep(23))
+  expect family.lapses() == [why]
+}
+
 test "absences that leave the window cancel a draft, but don't touch a mailed letter" {
   absences = mornings("ana", 1, 4)
   var family = written_to(absences, [4])
   family.see(absences, 8)
-  family.review(sample_school().letters, Set.of(absences), absences[1..], sep(15))
+  family.review(sample_school().letters, Set.of(absences), Set(), absences[1..], sep(15))
   expect family.lapses() == [:no_longer_due] and family.draft is none
   expect family.stage() == 1 and not family.mailed[0].is_flagged()
 }
@@ -126,11 +137,11 @@ test "new wording replaces a draft, and a shorter period doesn't apply to a mail
   notices[1].text = "New words."
 
   var family = written_to(absences, [4])
-  family.review(notices, Set.of(absences), absences, sep(7))
+  family.review(notices, Set.of(absences), Set(), absences, sep(7))
   expect family.draft is none
 
   family.see(absences, 8)
-  family.review(notices, Set.of(absences), absences, sep(8))
+  family.review(notices, Set.of(absences), Set(), absences, sep(8))
   expect family.lapses() == [:settings_changed] and family.draft?.notice == notices[1]
 }
 
@@ -156,7 +167,13 @@ test "a letter stands while one of the children that it names is still at the th
 test "withdrawing a letter takes back the sterner draft that followed it" {
   var family = written_to(mornings("ana", 1, 2), [2])
   later = mornings("ana", 20, 23)
-  family.review(sample_school().letters, Set.of(mornings("ana", 1, 2) + later), later, sep(23))
+  family.review(
+    sample_school().letters,
+    Set.of(mornings("ana", 1, 2) + later),
+    Set(),
+    later,
+    sep(23),
+  )
   expect family.draft?.stage == 2
 
   family.see(later, 24)

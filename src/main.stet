@@ -15,8 +15,8 @@ import ./wording
 // No command writes a file, other than by the one function that locks and saves the record.
 claim never uses files except [files.read, folder.change_record]
 
-// No command prints a letter over an excused day, about another household's child, or before the
-// previous one was mailed and its response period ended.
+// No command prints a letter over an excused day or one that there's still time to explain, about
+// another household's child, or before the previous one was mailed and its response period ended.
 claim before wording.page(letter, household, office) {
   last folder.read_record returned record and record.may_print(household.id, letter, office)
 }

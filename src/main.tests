@@ -3,8 +3,8 @@ import server/scenarios {
   CommandResult, check_all_or_nothing, check_concurrent, read_file, run_command, write_file,
 }
 import ./samples {
-  ditto_reason, households_csv, note_headings, pupils_csv, register_headings, school_json, sep,
-  sign_in_headings,
+  ditto_reason, households_csv, note_headings, pupils_csv, register_headings, school_json,
+  school_json_with, sep, sign_in_headings,
 }
 
 // On the first Monday, class 1A's registers have Ana absent all day, and Cy until she signs in.
@@ -150,6 +150,47 @@ test "the sterner letter comes the day after the response period, even for a sib
         H1-2  Warning   Ben Diaz: 4 half days  to be mailed
 
       """
+  })
+}
+
+test "an unexplained half day waits for school days, but not after the year's last" with scenarios {
+  in_school(() => {
+    // From a Tuesday, over a weekend, over a closure, and from the year's last day but one.
+    (absent, due) = each((3, 5), (5, 9), (12, 18), (december_20 - 1, december_20 + 1))
+    write_file("school.json", school_json_with(explain_days: "2"))
+    write_file(
+      "more.csv",
+      register_headings + "{sep(absent)},am,1A,ana,absent\n{sep(absent)},pm,1A,ana,absent",
+    )
+    expect output(due - 1, "morning more.csv").ends_with("Letters to mail: none\n")
+    expect output(due - 1, "pupil ana").ends_with("2 unexplained\n")
+    expect output(due, "morning").ends_with("H1-1  Reminder  Rosa Diaz  Ana Diaz: 2 half days\n")
+  })
+}
+
+test "an unexcused half day doesn't wait, until its note is taken back" with scenarios {
+  in_school(() => {
+    write_file("school.json", school_json_with(explain_days: "2"))
+    write_file("trip.csv", note_headings + "ana,2024-09-02,,,unexcused,trip")
+    write_file("void.csv", note_headings + "ana,2024-09-02,,pm,void,")
+    expect output(2, "morning 1A.csv trip.csv").ends_with("Ana Diaz: 2 half days\n")
+    expect output(3, "morning void.csv").contains(
+      "H1-1  Reminder  Rosa Diaz  the family still has time to explain a day that it cites\n"
+    )
+    expect output(4, "morning").ends_with("H1-2  Reminder  Rosa Diaz  Ana Diaz: 2 half days\n")
+  })
+}
+
+test "more time to explain stops a draft from printing, and leaves a mailed letter alone"
+    with scenarios {
+  in_school(() => {
+    _ = output(2, "morning 1A.csv")
+    write_file("school.json", school_json_with(explain_days: "2"))
+    expect_refused(2, "print", "letter H1-1 is out of date. Run the morning command first")
+
+    _ = output(2, "sent H1-1")
+    expect not output(3, "morning").contains("H1-1")
+    expect output(3, "household H1").contains("at stage 1")
   })
 }
 

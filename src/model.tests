@@ -25,6 +25,7 @@ pub data Facts {
   now: Time = :morning,
   closed: List<Int> = [13, 16],
   window_days: Int = 10,
+  explain_days: Int = 0,
   rules: List<Rule> = [
     Rule { half_days: 2, response_days: 3 },
     Rule { half_days: 4, response_days: 5 },
@@ -90,6 +91,18 @@ pub fn Facts.status(self, slot: Slot) -> Status? {
 
 fn Facts.counts(self, slot: Slot) -> Bool { @status(slot) is some(:unexcused | :unexplained) }
 
+fn Facts.waits(self, slot: Slot) -> Bool {
+  @status(slot) == :unexplained
+    and is_in_year(@today)
+    and @school_days().count(day => day > slot.1) < @explain_days
+}
+
+// Every half day in the window, for the household's children who are enrolled today.
+fn Facts.window(self, home: Str) -> List<Slot> {
+  slots(@school_days().last_items(@window_days))
+    .filter(slot => @homes[slot.0] == home and @class(slot.0, @today) is not none)
+}
+
 pub fn Facts.needs_call(self, child: Child) -> Bool {
   morning = (child, @today, Session.am)
   afternoon = (child, @today, Session.pm)
@@ -144,15 +157,12 @@ pub fn Home.review(edit self, facts: Facts) {
     }
   }
 
-  children = Child.all.filter(
-    child => facts.homes[child] == @id and facts.class(child, facts.today) is not none
-  )
-  recent = slots(facts.school_days().last_items(facts.window_days))
-    .filter(slot => children.has(slot.0) and facts.counts(slot))
+  recent = facts.window(@id).filter(slot => facts.counts(slot) and not facts.waits(slot))
   next = @stage() + 1
   if @draft is some(paper) {
     if paper.stage == next
         and facts.rules.get(next - 1) == paper.rule
+        and not paper.cited.any(slot => facts.waits(slot))
         and paper.cited.all(slot => facts.counts(slot) and is_over(slot.0, recent, paper.rule)) {
       return
     }

@@ -6,6 +6,7 @@ import ./family { Family }
 import ./letter { Absence, Letter, LetterId, Mailed, tally }
 import ./office { Office }
 import ./refusal { Refusal }
+import ./school { Count }
 
 pub data Record {
   updated_on: Date,
@@ -85,6 +86,19 @@ pub spec fn counts(absence: Absence, attendance: Attendance, office: Office) -> 
     and attendance.word_from_home(absence.pupil, absence.half_day) != :excused
 }
 
+pub spec fn is_unexplained(absence: Absence, attendance: Attendance, office: Office) -> Bool {
+  counts(absence, attendance, office)
+    and attendance.word_from_home(absence.pupil, absence.half_day) == :void
+}
+
+// Whether the family still has time to explain it.
+pub spec fn waits(absence: Absence, attendance: Attendance, office: Office) -> Bool {
+  calendar = office.school.calendar
+  is_unexplained(absence, attendance, office)
+    and office.today <= calendar.year.to
+    and calendar.school_days_after(absence.half_day.date, office.today) < office.school.explain_days
+}
+
 // Whether it's the absence of a child who is in this household, and at the school, today.
 pub spec fn concerns(absence: Absence, household: Str, office: Office) -> Bool {
   office.roster.pupils.get(absence.pupil) is some(pupil)
@@ -92,7 +106,7 @@ pub spec fn concerns(absence: Absence, household: Str, office: Office) -> Bool {
     and pupil.is_enrolled_on(office.today)
 }
 
-// Every half day of the year so far that counts toward a letter, by pupil and then in order.
+// Every half day of the year so far that counts, waiting or not, by pupil and then in order.
 fn absences(attendance: Attendance, office: Office) -> Set<Absence> {
   claim every absence: Absence { result.has(absence) == counts(absence, attendance, office) }
 
@@ -120,6 +134,38 @@ fn absences(attendance: Attendance, office: Office) -> Set<Absence> {
   }
 
   counted
+}
+
+// The unexplained half days of the last `days` school days, by pupil and then in order.
+fn unexplained(attendance: Attendance, office: Office, days: Count) -> Set<Absence> {
+  claim every absence: Absence {
+    result.has(absence)
+      == (is_unexplained(absence, attendance, office)
+        and absence.half_day.date >= office.school.calendar.window_start(office.today, days))
+  }
+
+  calendar = office.school.calendar
+  start = calendar.window_start(office.today, days)
+  half_days = calendar.half_days_through(office.today).filter(half_day => half_day.date >= start)
+  var found = Set<Absence>()
+  for id, pupil in office.roster.pupils {
+    for half_day in half_days {
+      if attendance.status(calendar, pupil, half_day) == :unexplained {
+        found.add(Absence { pupil: id, half_day })
+      }
+    }
+  }
+
+  found
+}
+
+// The half days that families still have time to explain.
+fn still_waiting(attendance: Attendance, office: Office) -> Set<Absence> {
+  claim every absence: Absence { result.has(absence) == waits(absence, attendance, office) }
+
+  days = office.school.explain_days
+  if days == 0 or office.today > office.school.calendar.year.to { return Set() }
+  unexplained(attendance, office, days)
 }
 
 // The absences in the rolling window of the children who are still enrolled, by household.
@@ -166,12 +212,14 @@ fn in_window(counted: Set<Absence>, office: Office) -> Map<Text, List<Absence>> 
 pub spec fn Record.family(self, household: Str) -> Family { @families.get(household) else Family() }
 
 // Whether every household's letters are right for all of the year's absences, and for its own in
-// the window.
+// the window that aren't waiting.
 pub spec fn Record.is_reviewed(self, office: Office) -> Bool {
   counted = absences(@attendance, office)
-  recent = in_window(counted, office)
+  waiting = still_waiting(@attendance, office)
+  recent = in_window(counted.difference(waiting), office)
   every id, _ in office.roster.households {
-    @family(id).is_up_to_date(office.school.letters, counted, recent.get(id) else [], office.today)
+    @family(id)
+      .is_up_to_date(office.school.letters, counted, waiting, recent.get(id) else [], office.today)
   }
 }
 
@@ -179,23 +227,27 @@ pub spec fn Record.is_reviewed(self, office: Office) -> Bool {
 pub fn Record.review_letters(edit self, office: Office) {
   claim @is_reviewed(office)
 
-  // No draft is left that cites an excused day, or another household's child.
+  // No draft is left that cites an excused day, a waiting one, or another household's child.
   claim every id, _ in office.roster.households {
     if @family(id).draft is some(draft) {
       every absence in draft.cited {
-        counts(absence, @attendance, office) and concerns(absence, id, office)
+        counts(absence, @attendance, office)
+          and not waits(absence, @attendance, office)
+          and concerns(absence, id, office)
       }
     }
   }
 
   // No draft is canceled without cause, or begun during a response period.
   spec all = absences(old @attendance, office)
-  spec window = in_window(all, office)
+  spec held = still_waiting(old @attendance, office)
+  spec window = in_window(all.difference(held), office)
   claim every id: Text {
     @family(id).follows(
       (old self).family(id),
       office.school.letters,
       all,
+      held,
       window.get(id) else [],
       office.today,
     )
@@ -206,12 +258,18 @@ pub fn Record.review_letters(edit self, office: Office) {
   claim identical(@attendance, old @attendance)
 
   counted = absences(@attendance, office)
-  recent = in_window(counted, office)
+  waiting = still_waiting(@attendance, office)
+  recent = in_window(counted.difference(waiting), office)
   for id, _ in office.roster.households {
     invariant every done, _ in office.roster.households {
       _rest.has(done)
-        or @family(done)
-          .is_up_to_date(office.school.letters, counted, recent.get(done) else [], office.today)
+        or @family(done).is_up_to_date(
+          office.school.letters,
+          counted,
+          waiting,
+          recent.get(done) else [],
+          office.today,
+        )
     }
 
     invariant every other: Text {
@@ -222,6 +280,7 @@ pub fn Record.review_letters(edit self, office: Office) {
           (old self).family(other),
           office.school.letters,
           counted,
+          waiting,
           recent.get(other) else [],
           office.today,
         )
@@ -231,7 +290,7 @@ pub fn Record.review_letters(edit self, office: Office) {
     invariant every other: Text { @family(other).has_same_mailings((old self).family(other)) }
 
     edit family = @families.get_or_insert(id, Family())
-    family.review(office.school.letters, counted, recent.get(id) else [], office.today)
+    family.review(office.school.letters, counted, waiting, recent.get(id) else [], office.today)
   }
 
   @families.retain((_, family) => family.has_letters())
@@ -271,7 +330,9 @@ pub spec fn Record.may_print(self, household: Str, letter: Letter, office: Offic
     and (letter.stage == 1
       or any mailed in family.mailed { mailed.letter.stage == letter.stage - 1 })
     and every absence in letter.cited {
-      counts(absence, @attendance, office) and concerns(absence, household, office)
+      counts(absence, @attendance, office)
+        and not waits(absence, @attendance, office)
+        and concerns(absence, household, office)
     }
 }
 

@@ -44,6 +44,7 @@ type Edit =
   | close_or_reopen(DaysAgo)
   | close_ahead(Days, more: Days)
   | set_window(Days)
+  | set_time_to_explain(Days)
   | set_letter(at: Few, half_days: Few, response_days: Few)
   | drop_last_letter
 
@@ -63,7 +64,11 @@ fn Facts.apply(edit self, change: Edit) {
       none => @closed.push(@today - ago)
     }
     :close_ahead(days, more) => @closed += List.filled_by(more + 1, i => @today + days + i)
-    :set_window(days) => @window_days = days + 1
+    :set_window(days) => {
+      @window_days = days + 1
+      @explain_days = min(@explain_days, days)
+    }
+    :set_time_to_explain(days) => @explain_days = min(days, @window_days - 1)
     :set_letter(at, half_days, response_days) => {
       rule = Rule { half_days, response_days }
       if at > @rules.size { @rules.push(rule) } else { @rules[at - 1] = rule }
@@ -91,6 +96,7 @@ fn Facts.office(self) -> Office {
   settings = """
     \{
       "name": "Maple", "phone": "1", "morning_ends": "12:00", "window_days": {@window_days},
+      "explain_days": {@explain_days},
       "calendar": \{"year": {span_json(2, 111)}, "closed": [{closed.join(", ")}]},
       "letters": [{letters.join(", ")}]
     }
@@ -416,6 +422,12 @@ test "a family that never responds reaches the last letter" {
 test "the record and the report match a plain model" (head: Head, steps: List<Step>) {
   set_time_limit(120s)
   _ = play(climb[..head] + steps)
+}
+
+test "so do they when families have time to explain" (days: Few, head: Head, steps: List<Step>) {
+  set_time_limit(120s)
+  start: List<Step> = [:edit_files(:set_time_to_explain(days))]
+  _ = play(start + climb[..head] + steps)
 }
 
 // Generated steps seldom pile up on one child's day, which is what decides a call.

@@ -62,6 +62,10 @@ pub const school_json = `
   }
   `
 
+pub fn school_json_with(explain_days: Str) -> Text {
+  school_json.replace(`"window_days"`, "\"explain_days\": {explain_days}, \"window_days\"")
+}
+
 pub fn sample_school() -> School {
   School.parse(school_json) catch _ { panic("the sample school is valid") }
 }

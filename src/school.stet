@@ -21,6 +21,7 @@ pub data School {
   calendar: Calendar,
   morning_ends: TimeOfDay,
   window_days: Count,
+  explain_days: Size = 0,
   letters: List<Notice>,  // from the mildest to the sternest
 }
 
@@ -32,6 +33,12 @@ pub fn School.session_at(self, time: TimeOfDay) -> Session {
 
 pub fn School.parse(text: Str) -> School {
   school = json.decode_strict<School>(text) catch e { fail Refusal("school.json: {e}") }
+
+  // Otherwise an unexplained absence would leave the window before it could be cited.
+  if school.explain_days >= school.window_days {
+    fail Refusal("school.json: explain_days must be less than window_days")
+  }
+
   for i in 1..school.letters.size {
     if school.letters[i].half_days < school.letters[i - 1].half_days {
       fail Refusal("school.json: letter {i + 1} takes fewer half days than the one before it")

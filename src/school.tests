@@ -1,4 +1,4 @@
-import ./samples { days, reasons, school_json }
+import ./samples { days, reasons, school_json, school_json_with }
 
 fn refused(good: Str, bad: Str) -> List<Text> {
   reasons(() => { _ = School.parse(school_json.replace(good, bad)) })
@@ -19,4 +19,12 @@ test "a setting that's misspelled, out of range or out of order is refused" {
     == [`school.json: "window_days": must be at least 1`]
   expect refused("2024-12-20", "2023-12-20")
     == [`school.json: "calendar.year": ends before it begins`]
+}
+
+test "the time to explain is a whole number of days under the window's, or 0 if it's left out" {
+  expect School.parse(school_json).explain_days == 0
+  expect School.parse(school_json_with("9")).explain_days == 9
+  expect reasons(() => { _ = School.parse(school_json_with(each("10", "11"))) })
+    == ["school.json: explain_days must be less than window_days"]
+  expect School.parse(school_json_with(each("-1", "1.5", `"2"`))) fails Refusal { .. }
 }
