@@ -44,10 +44,11 @@ Mail the letter. The next day a note comes, which withdraws it, and you tell the
 | Command | What it does |
 |-|-|
 | `morning [FILE...]` | Merges the files in order, reviews the letters and prints the report. Run it as often as files come in. |
+| `called HOUSEHOLD OUTCOME` | Records a call today as `reached` or `unanswered`. `void` takes back the household's latest remaining call. |
 | `print [LETTER...]` | Prints these unsent letters, or all of them, with a page break between them. |
 | `sent LETTER...` | Records that they were mailed today, and shows the date that each family has to respond by. Do this as you mail them. |
 | `told LETTER...` | Records that the family knows of a mailed letter's corrections, which clears its flag. |
-| `household ID` | Shows a household's stage, and what became of each of its letters, with their dates. |
+| `household ID` | Shows a household's stage, what became of each of its letters, and its calls, with their dates. |
 | `pupil ID` | Shows the status of each of a pupil's half days. |
 
 `--dir FOLDER` names the school's folder, if it isn't the current one. `--today DATE` is for catching
@@ -56,6 +57,13 @@ that the letter really went out, since the response period runs from it.
 
 The exit code is 1 if something was refused, and then nothing is saved. It's 2 for a wrong command
 line or a file that can't be read or written, and 3 if the work was done but its output was lost.
+
+## Calls
+
+A call is about the half days in the window that are unexplained when you record it, for the
+household's children who are enrolled today, and it's refused if there are none. It never takes in
+others later. It changes no status and no letter, so enter a parent's reason as a note. Calls stay
+with the household that was called, and don't count for a child's new household.
 
 ## The school's folder
 

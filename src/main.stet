@@ -4,6 +4,7 @@ import io
 import system
 import time { Date, TimeOfDay }
 import zone { LocalTime }
+import ./call { Outcome }
 import ./folder
 import ./inbox
 import ./letter { LetterId }
@@ -30,13 +31,21 @@ data Options {
 
 type Command =
   | morning(files: List<cli.File>)  // merge registers, sign-ins and notes, and say what to do
+  // record a call as reached or unanswered, or void the last
+  | called(household: Text, outcome: Called)
   | print(letters: List<LetterId>)  // print these unsent letters, or all of them, a page each
   | sent(letters: LetterIds)        // record that letters were mailed today
   | told(letters: LetterIds)        // record that families were told of their letters' corrections
-  | household(id: Text)             // show a household's stage and letters
+  | household(id: Text)             // show a household's stage, letters and calls
   | pupil(id: Text)                 // show the status of each of a pupil's half days
 
 type LetterIds = List<LetterId> where it.size > 0
+
+table Called | outcome: Outcome? {
+  reached    | :reached
+  unanswered | :unanswered
+  void       | none
+}
 
 Options is cli.Cli {
   dir as "--dir FOLDER", today as "--today DATE", command as "COMMAND"
@@ -62,6 +71,15 @@ fn morning(dir: Path, office: Office, files: [cli.File]) -> Text {
 
     record.review_letters(office)
     report.morning(record, office, before)
+  })
+}
+
+fn called(dir: Path, office: Office, household: Str, word: Called) -> Text {
+  folder.change_record(dir, office, (edit record) => {
+    outcome =
+      word.outcome else return report.took_back(household, record.void_call(household, office))
+    record.add_call(household, outcome, office)
+    report.called(household, outcome, office)
   })
 }
 
@@ -95,11 +113,12 @@ fn run(options: Options) -> Text {
   office = folder.read_office(dir, working_time(options.today))
   match options.command {
     :morning(files) => morning(dir, office, files)
+    :called(household, word) => called(dir, office, household, word)
     :print(ids) => print(dir, office, ids)
     :sent(ids) => sent(dir, office, ids)
     :told(ids) => told(dir, office, ids)
     :household(id) =>
-      report.letters(folder.read_record(dir, office), office, office.roster.household(id))
+      report.letters_and_calls(folder.read_record(dir, office), office, office.roster.household(id))
     :pupil(id) => report.history(folder.read_record(dir, office), office, office.roster.pupil(id))
   }
 }

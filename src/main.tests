@@ -149,6 +149,8 @@ test "the sterner letter comes the day after the response period, even for a sib
         H1-1  Reminder  Ana Diaz: 2 half days  mailed on 2024-09-03, response due by 2024-09-06
         H1-2  Warning   Ben Diaz: 4 half days  to be mailed
 
+      Calls: none
+
       """
   })
 }
@@ -228,7 +230,7 @@ test "a period that would end in a holiday runs through the next school day" wit
     write_file("school.json", holiday_school_json.replace("2025-01-03", holiday_ends))
     expect output(january_6, "sent H1-1") == "H1-1: {mailing}"
     expect output(january_6, "morning").ends_with("Letters to mail: none\n")
-    expect output(january_6, "household H1").ends_with(mailing)
+    expect output(january_6, "household H1").ends_with("{mailing}\nCalls: none\n")
     expect output(january_6 + 1, "morning")
       .ends_with("H1-2  Warning  Rosa Diaz  Ana Diaz: 10 half days\n")
   })
@@ -242,7 +244,8 @@ test "a mailing that an older version recorded keeps its date" with scenarios {
     write_file("record.json", saved.replace(`"extra_days":7,`, ""))
 
     expect output(december_20 + 10, "morning").ends_with("Letters to mail: none\n")
-    expect output(december_20 + 10, "household H1").ends_with("response due by 2024-12-30\n")
+    expect output(december_20 + 10, "household H1")
+      .ends_with("response due by 2024-12-30\n\nCalls: none\n")
     expect output(december_20 + 11, "morning").contains("H1-2  Warning")
   })
 }
@@ -332,7 +335,7 @@ test "a late note flags a mailed letter every morning, until the family is told"
     expect output(40, "told H1-1") == "H1-1: the family has been told of the corrections\n"
     expect not output(40, "morning").contains("H1-1")
     expect output(40, "household H1").contains("at stage 0")
-    expect output(40, "household H1").ends_with("{flag}; family told\n")
+    expect output(40, "household H1").ends_with("{flag}; family told\n\nCalls: none\n")
   })
 }
 
@@ -347,8 +350,9 @@ test "a partly corrected letter still stands, and `told` clears just the letters
     _ = output(3, "morning 1A.csv more.csv")
     _ = output(3, "sent H1-1 H2-1")
     _ = output(4, "morning both.csv")
-    expect output(4, "household H1")
-      .ends_with("still stands; wrong about Ana Diaz on 2024-09-03 am; family not yet told\n")
+    expect output(4, "household H1").ends_with(
+      "still stands; wrong about Ana Diaz on 2024-09-03 am; family not yet told\n\nCalls: none\n"
+    )
 
     (ids, is_first_left) = each(("H2-1", true), ("H1-1 H2-1", false))
     _ = output(4, "told {ids}")
@@ -411,7 +415,8 @@ test "a canceled or unknown letter can't be sent" with scenarios {
     _ = output(2, "morning 1A.csv")
     expect_refused(2, "sent H1-1 H1-2", "there's no letter H1-2")
     expect_refused(2, "sent H3-1", "there's no letter H3-1")
-    expect output(2, "household H3") == "Letters to Lee Park (H3), who is at stage 0: none\n"
+    expect output(2, "household H3")
+      == "Letters to Lee Park (H3), who is at stage 0: none\n\nCalls: none\n"
     expect run_command(on(2, "sent H1")).exit_code == 2
 
     _ = output(3, "morning note.csv")
@@ -669,6 +674,99 @@ test "a pupil with only a sign-in or a note can't be dropped from the roster eit
   })
 }
 
+test "a call is about what's unexplained when it's made, and `void` takes back the latest"
+    with scenarios {
+  in_school(() => {
+    _ = output(2, "morning 1A.csv")
+    expect output(2, "called H1 unanswered") == "H1: unanswered on 2024-09-02\n"
+    _ = output(3, "morning 3B.csv")
+    _ = output(3, "called H1 unanswered")
+    _ = output(3, "morning note.csv")
+    expect output(7, "called H1 reached") == "H1: reached on 2024-09-07\n"
+    _ = output(7, "called H2 reached")
+    expect output(7, "household H1").ends_with("""
+      Calls:
+        2024-09-02  unanswered  Ana Diaz: 2 half days
+        2024-09-03  unanswered  Ana Diaz: 2 half days, Ben Diaz: 1 half day
+        2024-09-07  reached     Ben Diaz: 1 half day
+
+      """)
+
+    for day in [7, 3, 2] {
+      expect output(40, "called H1 void") == "H1: took back the call of {sep(day)}\n"
+    }
+
+    expect_refused(40, "called H1 void", "household H1 has no call to take back")
+    expect output(40, "household H2").ends_with("2024-09-07  reached  Cy Okafor: 1 half day\n")
+  })
+}
+
+test "a call needs a known household, a known outcome and something to be about" with scenarios {
+  in_school(() => {
+    _ = output(2, "morning 1A.csv note.csv")
+    for word in Called.all {
+      expect_refused(2, "called H9 {word.name}", "household H9 isn't in households.csv")
+    }
+
+    expect run_command(on(2, "called H2 busy")).exit_code == 2
+    expect run_command(on(2, "called H2")).exit_code == 2
+    expect_refused(2, "called H1 reached", "household H1 has no unexplained absences to call about")
+
+    // By the 18th, Cy's absence has left the window.
+    _ = output(17, "called H2 reached")
+    expect_refused(
+      18,
+      "called H2 reached",
+      "household H2 has no unexplained absences to call about",
+    )
+  })
+}
+
+test "a call leaves the letters alone, even those that the next review will change" with scenarios {
+  in_school(() => {
+    _ = output(2, "morning 1A.csv")
+    before = output(2, "household H1")
+    write_file("school.json", school_json.replace("Please send a note.", "New words."))
+    _ = output(2, "called H1 reached")
+    _ = output(2, "called H1 void")
+    expect output(2, "household H1") == before
+  })
+}
+
+test "a call keeps its household and its children on the roster, until it's taken back"
+    with scenarios {
+  in_school(() => {
+    write_file("void.csv", register_headings + "2024-09-02,am,1A,cy,void")
+    _ = output(2, "morning 1A.csv")
+    _ = output(2, "called H2 unanswered")
+    _ = output(2, "morning void.csv")
+    is_taken_back = each(false, true)
+    if is_taken_back { _ = output(2, "called H2 void") }
+
+    (id, reason) = each(
+      ("H2,", "household H2 has calls in the record, so it has to stay in households.csv"),
+      (
+        "cy,",
+        `pupil cy is in the record but not in pupils.csv. Keep the row, and give it a "to" date`,
+      ),
+    )
+    write_file("households.csv", households_csv.replace(id, "zed,"))
+    write_file("pupils.csv", pupils_csv.replace(id, "zed,"))
+    if is_taken_back { _ = output(2, "morning") } else { expect_refused(2, "morning", reason) }
+  })
+}
+
+test "a record that an older version saved opens with no calls" with scenarios {
+  in_school(() => {
+    write_file(
+      "record.json",
+      `{"updated_on":"2024-09-02","families":{},"attendance":{"marks":{"cy":{"2024-09-02 am":"absent"}},"sign_ins":{},"notes":{}}}`,
+    )
+    expect output(2, "household H2").ends_with("Calls: none\n")
+    expect output(2, "called H2 reached") == "H2: reached on 2024-09-02\n"
+  })
+}
+
 test "a damaged record is left as it is" with scenarios {
   in_school(() => {
     write_file("record.json", "[")
@@ -698,6 +796,8 @@ table Concurrent | arguments: Str {
   note           | "morning note.csv"
   sent           | "sent H1-1"
   told           | "told H1-1"
+  call           | "called H2 reached"
+  void           | "called H2 void"
   look           | "household H1"
 }
 
@@ -708,6 +808,7 @@ test "two commands at once act as if one ran after the other" (
 ) with scenarios {
   in_school(() => {
     _ = output(2, "morning 1A.csv")
+    _ = output(2, "called H2 unanswered")
     if is_flagged { mail_and_excuse() }
     check_concurrent(on(3, first.arguments), on(3, second.arguments))
   })
@@ -716,7 +817,14 @@ test "two commands at once act as if one ran after the other" (
 test "after a crash or a power cut, the record is the old one or the new one" with scenarios {
   in_school(() => {
     _ = output(2, "morning 1A.csv")
-    arguments = each("morning 3B.csv note.csv", "sent H1-1", "told H1-1")
+    arguments = each(
+      "morning 3B.csv note.csv",
+      "sent H1-1",
+      "told H1-1",
+      "called H1 reached",
+      "called H1 void",
+    )
+    if arguments == "called H1 void" { _ = output(2, "called H1 reached") }
     if arguments == "told H1-1" { mail_and_excuse() }
     check_all_or_nothing(on(3, arguments))
   })

@@ -2,6 +2,7 @@
 import json { Json }
 import time { Date }
 import ./attendance { Attendance }
+import ./call { Call, CallLog, Outcome }
 import ./family { Family }
 import ./letter { Absence, Letter, LetterId, Mailed, tally }
 import ./office { Office }
@@ -12,6 +13,7 @@ pub data Record {
   updated_on: Date,
   attendance: Attendance,
   families: Map<Text, Family> = Map(),  // by household, for those that have had a letter drafted
+  calls: CallLog = CallLog(),
 }
 
 pub Record is Json { is_saved = true }
@@ -37,7 +39,7 @@ pub fn Record.check_against(self, office: Office) {
     )
   }
 
-  for id in @attendance.pupils() {
+  for id in @attendance.pupils().union(@calls.pupils()) {
     if not office.roster.pupils.has(id) {
       fail Refusal(
         "pupil {id} is in the record but not in pupils.csv. Keep the row, and give it a \"to\" date"
@@ -48,6 +50,12 @@ pub fn Record.check_against(self, office: Office) {
   for id, _ in @families {
     if not office.roster.households.has(id) {
       fail Refusal("household {id} has letters in the record, so it has to stay in households.csv")
+    }
+  }
+
+  for id in @calls.households() {
+    if not office.roster.households.has(id) {
+      fail Refusal("household {id} has calls in the record, so it has to stay in households.csv")
     }
   }
 
@@ -207,6 +215,25 @@ fn in_window(counted: Set<Absence>, office: Office) -> Map<Text, List<Absence>> 
   }
 
   recent
+}
+
+// Whether it's something to ask this household about: a half day in the window that's unexplained,
+// of a child of theirs who is enrolled today.
+pub spec fn Record.is_open(self, absence: Absence, household: Str, office: Office) -> Bool {
+  is_unexplained(absence, @attendance, office)
+    and concerns(absence, household, office)
+    and absence.half_day.date
+      >= office.school.calendar.window_start(office.today, office.school.window_days)
+}
+
+// What there is to ask each household about, by pupil and then in order.
+pub fn Record.open_absences(self, office: Office) -> Map<Text, List<Absence>> {
+  claim every household: Text, absence: Absence {
+    (result.get(household) else []).count_of(absence)
+      == if @is_open(absence, household, office) { 1 } else { 0 }
+  }
+
+  in_window(unexplained(@attendance, office, office.school.window_days), office)
 }
 
 pub spec fn Record.family(self, household: Str) -> Family { @families.get(household) else Family() }
@@ -449,4 +476,52 @@ pub fn Record.mark_told(edit self, id: LetterId) {
     mailed => mailed.letter == letter and not mailed.corrected.is_empty()
   ) else fail Refusal("letter {id} hasn't been flagged")
   family.tell(at)
+}
+
+// No status or letter has changed, and nor have any other household's calls.
+spec fn Record.changes_only_calls_to(self, household: Str, before: Record) -> Bool {
+  identical(self, Record { ..before, calls: @calls }) and every other: Text {
+    other == household or @calls.to(other) == before.calls.to(other)
+  }
+}
+
+pub fn Record.add_call(edit self, household: Str, outcome: Outcome, office: Office) {
+  claim @changes_only_calls_to(household, old self)
+
+  // One call is added, about all that there is to ask, and it's refused only if there's nothing.
+  spec was = (old self).calls.to(household)
+  claim if succeeds {
+    @calls.to(household).last() is some(call)
+      and @calls.to(household) == was + [call]
+      and call.made_on == office.today
+      and call.outcome == outcome
+      and call.about.size > 0
+      and every absence: Absence {
+        call.about.has(absence) == @is_open(absence, household, office)
+      }
+  } else {
+    @calls.to(household) == was
+      and every absence: Absence { not @is_open(absence, household, office) }
+  }
+
+  _ = office.roster.household(household)
+  open = @open_absences(office)
+  about = open.get(household) else []
+  if about.is_empty() {
+    fail Refusal("household {household} has no unexplained absences to call about")
+  }
+
+  @calls.add(household, Call { made_on: office.today, outcome, about })
+}
+
+// Takes back the household's latest call.
+pub fn Record.void_call(edit self, household: Str, office: Office) -> Call {
+  claim @changes_only_calls_to(household, old self)
+
+  spec was = (old self).calls.to(household)
+  claim succeeds == (office.roster.households.has(household) and was.size > 0)
+  claim if succeeds { @calls.to(household) + [result] == was } else { @calls.to(household) == was }
+
+  _ = office.roster.household(household)
+  @calls.take_back(household) else fail Refusal("household {household} has no call to take back")
 }

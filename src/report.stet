@@ -3,6 +3,7 @@ import printf
 import unicode
 import ./attendance { Attendance, Status }
 import ./calendar { HalfDay }
+import ./call { Call, Outcome }
 import ./family { Family }
 import ./letter { Absence, Letter, LetterId, Mailed }
 import ./office { Office }
@@ -143,6 +144,14 @@ fn letter_row(office: Office, household: Str, letter: Letter, detail: Str) -> Li
 pub fn sent(id: LetterId, mailed: Mailed) -> Text { "{id}: {mailing(mailed)}\n" }
 pub fn told(id: LetterId) -> Text { "{id}: the family has been told of the corrections\n" }
 
+pub fn called(household: Str, outcome: Outcome, office: Office) -> Text {
+  "{household}: {outcome.name} on {office.today}\n"
+}
+
+pub fn took_back(household: Str, call: Call) -> Text {
+  "{household}: took back the call of {call.made_on}\n"
+}
+
 fn mailing(mailed: Mailed) -> Text {
   match mailed.respond_by() {
     some(last_day) => "mailed on {mailed.sent_on}, response due by {last_day}"
@@ -150,8 +159,14 @@ fn mailing(mailed: Mailed) -> Text {
   }
 }
 
+pub fn letters_and_calls(record: Record, office: Office, household: Household) -> Text {
+  calls: Rows = record.calls.to(household.id)
+    .map(call => ["{call.made_on}", call.outcome.name, tallies(call.about, office)])
+  letters(record, office, household) + "\n" + section("Calls", calls)
+}
+
 // A household's stage, and what became of each of its letters.
-pub fn letters(record: Record, office: Office, household: Household) -> Text {
+fn letters(record: Record, office: Office, household: Household) -> Text {
   family = record.families.get(household.id) else Family()
   var fates = List<(Letter, Text)>()
   if family.draft is some(draft) { fates.push((draft, "to be mailed")) }

@@ -1,0 +1,56 @@
+// The calls that the office has made to each household.
+import json { Json }
+import time { Date }
+import ./letter { Absence }
+
+pub type Outcome = reached | unanswered
+
+// What a call is about is fixed when it's made.
+pub data Call { made_on: Date, outcome: Outcome, about: List<Absence> }
+
+pub type CallLog { by_household: Map<Text, List<Call>> = Map() }
+pub CallLog is Json
+
+pub fn CallLog.new() -> CallLog { CallLog {} }
+
+// Oldest first.
+pub fn CallLog.to(self, household: Str) -> [Call] { @by_household.get(household) else [] }
+
+pub fn CallLog.households(self) -> List<Text> { @by_household.keys() }
+
+// The ids of all the pupils that a call is about.
+pub fn CallLog.pupils(self) -> Set<Text> {
+  var pupils = Set<Text>()
+  for _, calls in @by_household {
+    for call in calls {
+      for absence in call.about { pupils.add(absence.pupil) }
+    }
+  }
+
+  pupils
+}
+
+pub fn CallLog.add(edit self, household: Str, take call: Call) {
+  claim @to(household) == (old self).to(household) + [old call]
+  claim every other: Text { other == household or @to(other) == (old self).to(other) }
+
+  @by_household.get_or_insert(household, []).push(call)
+}
+
+// Removes the household's latest call, if it has one.
+pub fn CallLog.take_back(edit self, household: Str) -> Call? {
+  claim if result is some(call) {
+    @to(household) + [call] == (old self).to(household)
+  } else {
+    @to(household).is_empty() and (old self).to(household).is_empty()
+  }
+
+  claim every other: Text { other == household or @to(other) == (old self).to(other) }
+
+  edit calls = try @by_household.get(household)
+  latest = calls.pop()
+
+  // An empty entry would still count among the `households`, which have to stay on the roster.
+  if calls.is_empty() { @by_household.swap_remove(household) }
+  latest
+}
