@@ -22,6 +22,9 @@ Missing registers:
 Unaccounted for today, by household to call:
   Rosa Diaz (H1)  555-0101  Ana Diaz (101), Ben Diaz (301)
 
+Earlier absences to follow up, by household to call:
+  Rosa Diaz (H1)  555-0101  Ana Diaz (101): 4 half days since 2024-09-03
+
 Corrections made by this run: none
 
 Letters canceled today, not to be mailed: none
@@ -59,6 +62,10 @@ The exit code is 1 if something was refused, and then nothing is saved. It's 2 f
 line or a file that can't be read or written, and 3 if the work was done but its output was lost.
 
 ## Calls
+
+The report has two lists of homes to call: today's, and the earlier absences to follow up, oldest
+first. An enrolled child's unexplained half day stays on the second while it's in the window, waiting
+or not, until you record a `reached` call about it.
 
 A call is about the half days in the window that are unexplained when you record it, for the
 household's children who are enrolled today, and it's refused if there are none. It never takes in

@@ -9,6 +9,9 @@ pub table Session | label: Str {
 
 pub data HalfDay { date: Date, session: Session }
 
+// An earlier half day has a lower rank.
+pub fn HalfDay.rank(self) -> Int { 2 * @date.day_number() + Int(@session) }
+
 pub HalfDay is Shown {
   fn text(self) -> Text { "{@date} {@session.name}" }
 }

@@ -16,6 +16,10 @@ pub fn CallLog.new() -> CallLog { CallLog {} }
 // Oldest first.
 pub fn CallLog.to(self, household: Str) -> [Call] { @by_household.get(household) else [] }
 
+pub fn CallLog.has_reached(self, household: Str, absence: Absence) -> Bool {
+  @to(household).any(call => call.outcome == :reached and call.about.has(absence))
+}
+
 pub fn CallLog.households(self) -> List<Text> { @by_household.keys() }
 
 // The ids of all the pupils that a call is about.

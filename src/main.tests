@@ -56,6 +56,8 @@ test "the morning's report builds on what earlier runs saved" with scenarios {
       Unaccounted for today, by household to call:
         Rosa Diaz (H1)  555-0101  Ana Diaz (ana), Ben Diaz (ben)
 
+      Earlier absences to follow up, by household to call: none
+
       Corrections made by this run:
         Cy Okafor (cy)  2024-09-02 am  was unexplained, now late
 
@@ -402,7 +404,8 @@ test "a void mark stops the call and withdraws the letter, and its sign-in waits
     _ = output(2, "sent H1-1")
 
     printed = output(2, "morning void.csv")
-    expect printed.contains("to call: none") and printed.contains("555-0101  withdrawn")
+    expect printed.contains("today, by household to call: none")
+      and printed.contains("555-0101  withdrawn")
     expect output(2, "pupil cy").contains("2024-09-02 am  unmarked")
 
     _ = output(2, "morning 1A.csv")
@@ -753,6 +756,53 @@ test "a call keeps its household and its children on the roster, until it's take
     write_file("households.csv", households_csv.replace(id, "zed,"))
     write_file("pupils.csv", pupils_csv.replace(id, "zed,"))
     if is_taken_back { _ = output(2, "morning") } else { expect_refused(2, "morning", reason) }
+  })
+}
+
+fn follow_ups(day: Int, files: Str = "") -> List<Text> {
+  printed = output(day, "morning {files}")
+  section = printed.split_text("\n\n").first_where(part => part.starts_with("Earlier absences"))
+    else panic("the report has every section")
+  section.lines()[1..].map(line => "{line.trim()}")
+}
+
+test "an absence is followed up until the family is reached about that very half day"
+    with scenarios {
+  in_school(() => {
+    ana = "Rosa Diaz (H1)  555-0101  Ana Diaz (ana): 2 half days since 2024-09-02"
+    ben = "Ben Diaz (ben): 1 half day since 2024-09-02"
+    expect follow_ups(3, "1A.csv late.csv") == [ana]
+
+    _ = output(3, "called H1 reached")
+    expect follow_ups(3).is_empty()
+    expect follow_ups(3, "3B.csv") == ["Rosa Diaz (H1)  555-0101  {ben}"]
+
+    _ = output(3, "called H1 void")
+    expect follow_ups(17) == ["{ana}, {ben}"]
+    expect follow_ups(18).is_empty()
+  })
+}
+
+test "a call doesn't count for a child's new household, and one who has left isn't followed up"
+    with scenarios {
+  in_school(() => {
+    _ = output(2, "morning 1A.csv late.csv")
+    _ = output(2, "called H1 reached")
+    write_file("pupils.csv", pupils_csv.replace("H1,1A,,", "H3,1A,,2024-09-03"))
+    expect follow_ups(3)
+      == ["Lee Park (H3)  no phone  Ana Diaz (ana): 2 half days since 2024-09-02"]
+    expect output(3, "household H1").ends_with("reached  Ana Diaz: 2 half days\n")
+    expect follow_ups(4).is_empty()
+  })
+}
+
+test "a morning is followed up before that afternoon, and a tie goes by households.csv"
+    with scenarios {
+  in_school(() => {
+    write_file("households.csv", "household,name,phone,address\nH3,Lee,,\nH2,Sam,,\nH1,Rosa,,")
+    (session, first) = each(("am", "Sam"), ("pm", "Rosa"))
+    write_file("more.csv", register_headings + "2024-09-02,{session},1A,cy,absent")
+    expect follow_ups(3, "3B.csv more.csv") is [row, _] and row.starts_with(first)
   })
 }
 

@@ -103,6 +103,10 @@ fn Facts.window(self, home: Str) -> List<Slot> {
     .filter(slot => @homes[slot.0] == home and @class(slot.0, @today) is not none)
 }
 
+pub fn Facts.unexplained(self, home: Str) -> List<Slot> {
+  @window(home).filter(slot => @status(slot) == :unexplained)
+}
+
 pub fn Facts.needs_call(self, child: Child) -> Bool {
   morning = (child, @today, Session.am)
   afternoon = (child, @today, Session.pm)
@@ -139,11 +143,22 @@ pub fn Paper.stands(self) -> Bool {
 
 pub fn Paper.needs_call(self) -> Bool { not @wrong.all(slot => @told.has(slot)) }
 
+pub data Ring { day: Int, was_answered: Bool, about: List<Slot> }
+
 pub data Home {
   id: Text,
   draft: Paper? = none,
   mailed: List<Paper> = [],
   canceled_on: Map<Int, Int> = Map(),  // by the letter's number
+  rings: List<Ring> = [],
+}
+
+fn Home.has_heard(self, slot: Slot) -> Bool {
+  @rings.any(ring => ring.was_answered and ring.about.has(slot))
+}
+
+pub fn Home.to_follow_up(self, facts: Facts) -> List<Slot> {
+  facts.unexplained(@id).filter(slot => slot.1 < facts.today and not @has_heard(slot))
 }
 
 pub fn Home.stage(self) -> Int {

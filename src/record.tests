@@ -4,7 +4,7 @@ import time { TimeOfDay }
 import ./attendance { Decision, Mark }
 import ./calendar { HalfDay, Session }
 import ./inbox
-import ./model { Child, Facts, Home, Move, Paper, Rule, Slot, Time, is_in_year, slots }
+import ./model { Child, Facts, Home, Move, Paper, Ring, Rule, Slot, Time, is_in_year, slots }
 import ./report
 import ./roster { Roster }
 import ./school { School }
@@ -30,6 +30,8 @@ type Step =
   | notes(List<NoteRow>)
   | wait(Days)
   | afternoon
+  | call_home(Child, was_answered: Bool)
+  | void_call(Child)
   | mail_all
   | tell_all
   | edit_files(Edit)
@@ -195,6 +197,28 @@ fn Trial.hand_in_notes(edit self, rows: [NoteRow]) {
   @hand_in(note_headings, lines)
 }
 
+fn Trial.call_home(edit self, child: Child, was_answered: Bool) {
+  id = @facts.homes[child]
+  outcome: Outcome = if was_answered { :reached } else { :unanswered }
+  about = @facts.unexplained(id)
+  expect reasons(() => @record.add_call(id, outcome, @office)).is_empty() == (about.size > 0)
+  for edit home in @homes {
+    if home.id == id and about.size > 0 {
+      home.rings.push(Ring { day: @facts.today, was_answered, about })
+    }
+  }
+}
+
+fn Trial.void_call(edit self, child: Child) {
+  for edit home in @homes {
+    if home.id != @facts.homes[child] { continue }
+    match home.rings.pop() {
+      some(ring) => expect @record.void_call(home.id, @office).made_on == sep(ring.day)
+      none => expect @record.void_call(home.id, @office) fails Refusal { .. }
+    }
+  }
+}
+
 fn Trial.move_clock(edit self, days: Int, now: Time) {
   @facts.today += days
   @facts.now = now
@@ -220,6 +244,8 @@ fn Trial.perform(edit self, step: Step) {
     :notes(rows) => @hand_in_notes(rows)
     :wait(days) => if days > 0 { @move_clock(days, :morning) }
     :afternoon => @move_clock(0, :afternoon)
+    :call_home(child, was_answered) => @call_home(child, was_answered)
+    :void_call(child) => @void_call(child)
     :mail_all => for edit home in @homes {
       paper = home.draft.take() else continue
       home.mailed.push(Paper { ..paper, respond_by: @facts.deadline(paper.rule) })
@@ -259,6 +285,10 @@ fn Trial.compare_record(self) {
   }
 
   for home in @homes {
+    expect @record.calls.to(home.id)
+        .map(call => (call.made_on, call.outcome == :reached, call.about))
+      == home.rings.map(ring => (sep(ring.day), ring.was_answered, ring.about.map(absence_at)))
+
     family = @record.families.get(home.id) else Family()
     expect family.stage() == home.stage() and family.canceled.size == home.canceled_on.size
     expect (family.draft is none) == (home.draft is none) and family.mailed.size == home.mailed.size
@@ -281,6 +311,7 @@ fn Trial.morning(edit self, before: Trial) {
   expect rows_under(printed, "Missing registers") == missing_rows(@facts)
   expect rows_under(printed, "Unaccounted for").map(row => (row[0], row[2])).sorted()
     == call_rows(@facts)
+  expect rows_under(printed, "Earlier absences") == follow_up_rows(@facts, @homes)
   expect rows_under(printed, "Corrections made") == correction_rows(before.facts, @facts)
 
   var canceled = List<Text>(), flagged = List<(Text, Bool)>(), drafts = List<Text>()
@@ -370,6 +401,31 @@ fn call_rows(facts: Facts) -> List<(Text, Text)> {
   rows
 }
 
+fn home_row(home: Home, children: Str) -> List<Text> {
+  if home.id == "H1" { return ["Rosa Diaz (H1)", "555-0101", children] }
+  ["Sam Okafor (H2)", "555-0102", children]
+}
+
+fn follow_up_rows(facts: Facts, homes: [Home]) -> Rows {
+  var rows = List<((Int, Bool), Int, List<Text>)>()
+  for place, home in homes {
+    listed = home.to_follow_up(facts)
+    oldest = listed.map(slot => (slot.1, slot.2 == :pm)).min() else continue
+    var children = List<Text>()
+    for child in Child.all {
+      days = listed.filter(slot => slot.0 == child).map(slot => slot.1)
+      since = days.min() else continue
+      children.push(
+        "{labels([child])}: {days.size.with_noun("half day", "half days")} since {sep(since)}"
+      )
+    }
+
+    rows.push((oldest, place, home_row(home, children.join(", "))))
+  }
+
+  rows.sorted().map(row => row.2)
+}
+
 fn correction_rows(before: Facts, after: Facts) -> Rows {
   var rows = Rows()
   for slot in slots(after.school_days()) {
@@ -428,6 +484,34 @@ test "so do they when families have time to explain" (days: Few, head: Head, ste
   set_time_limit(120s)
   start: List<Step> = [:edit_files(:set_time_to_explain(days))]
   _ = play(start + climb[..head] + steps)
+}
+
+// A call is refused unless there are absences, so these steps keep to what bears on one.
+type PhoneStep =
+  | stay_home(Child)
+  | late_mark(Child, DaysAgo, Session)
+  | note(Child, DaysAgo, Decision)
+  | call_home(Child, was_answered: Bool)
+  | void_call(Child)
+  | move_house(Child)
+
+test "and when the office is often on the phone" (steps: List<PhoneStep>) {
+  set_time_limit(120s)
+  var week: List<Step> = [:stay_home(:cy), :stay_home(:ana)]
+  for step in steps {
+    week.push(match step {
+      :stay_home(child) => :stay_home(child)
+      :late_mark(child, ago, session) =>
+        :registers([MarkRow { child, ago, session, mark: :marked(:absent) }])
+      :note(child, ago, decision) =>
+        :notes([NoteRow { child, ago, more: 0, session: none, decision }])
+      :call_home(child, was_answered) => :call_home(child, was_answered)
+      :void_call(child) => :void_call(child)
+      :move_house(child) => :edit_files(:move_house(child))
+    })
+  }
+
+  _ = play(week)
 }
 
 // Generated steps seldom pile up on one child's day, which is what decides a call.

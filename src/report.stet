@@ -5,6 +5,7 @@ import ./attendance { Attendance, Status }
 import ./calendar { HalfDay }
 import ./call { Call, Outcome }
 import ./family { Family }
+import ./follow_up
 import ./letter { Absence, Letter, LetterId, Mailed }
 import ./office { Office }
 import ./record { Record }
@@ -22,6 +23,9 @@ pub fn morning(record: Record, office: Office, before: Attendance) -> Text {
   var sections: List<Text> = ["Attendance on {office.today}{closed}\n"]
   sections.push(section("Missing registers", gap_rows(record, office)))
   sections.push(section("Unaccounted for today, by household to call", call_rows(record, office)))
+  sections.push(
+    section("Earlier absences to follow up, by household to call", follow_up_rows(record, office))
+  )
   sections.push(section("Corrections made by this run", correction_rows(record, office, before)))
   sections.push(section("Letters canceled today, not to be mailed", canceled_rows(record, office)))
   sections.push(section("Mailed letters to correct with the family", flagged_rows(record, office)))
@@ -47,15 +51,26 @@ fn call_rows(record: Record, office: Office) -> Rows {
   for id, children in roll_call.calls(
     record.attendance, office.school.calendar, pupils, office.today,
   ) {
-    household = office.roster.household(id)
-    rows.push([
-      household.label(),
-      household.phone_label(),
-      children.map(child => child.label()).join(", "),
-    ])
+    rows.push(call_row(office, id, children.map(child => child.label())))
   }
 
   rows
+}
+
+fn follow_up_rows(record: Record, office: Office) -> Rows {
+  follow_up.list(record, office).map(row => {
+    children = row.absences.group_by(absence => absence.pupil).map((id, absences) => {
+      child = office.roster.pupil(id).label()
+      "{child}: {amount(absences)} since {absences[0].half_day.date}"
+    })
+
+    call_row(office, row.household, children)
+  })
+}
+
+fn call_row(office: Office, id: Str, children: [Text]) -> List<Text> {
+  household = office.roster.household(id)
+  [household.label(), household.phone_label(), children.join(", ")]
 }
 
 fn correction_rows(record: Record, office: Office, before: Attendance) -> Rows {
@@ -128,14 +143,11 @@ fn draft_rows(record: Record, office: Office) -> Rows {
 fn tallies(cited: [Absence], office: Office) -> Text {
   cited
     .group_by(absence => absence.pupil)
-    .map(
-      (
-        id,
-        absences,
-      ) => "{office.roster.pupil(id).name}: {absences.size.with_noun("half day", "half days")}"
-    )
+    .map((id, absences) => "{office.roster.pupil(id).name}: {amount(absences)}")
     .join(", ")
 }
+
+fn amount(absences: [Absence]) -> Text { absences.size.with_noun("half day", "half days") }
 
 fn letter_row(office: Office, household: Str, letter: Letter, detail: Str) -> List<Text> {
   ["{letter.id(household)}", letter.notice.title, office.roster.household(household).name, detail]

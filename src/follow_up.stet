@@ -1,0 +1,49 @@
+// The earlier absences that nobody has explained, or spoken to the family about.
+import ./calendar { HalfDay }
+import ./letter { Absence }
+import ./office { Office }
+import ./record { Record }
+
+pub data FollowUp {
+  household: Text,
+  absences: List<Absence>,  // by pupil and then in order
+  oldest: HalfDay,
+}
+
+spec fn needs_call(absence: Absence, household: Str, record: Record, office: Office) -> Bool {
+  record.is_open(absence, household, office)
+    and absence.half_day.date < office.today
+    and every call in record.calls.to(household) {
+      call.outcome != :reached or not call.about.has(absence)
+    }
+}
+
+// The household with the oldest half day comes first, and ties go in the roster's order.
+pub fn list(record: Record, office: Office) -> List<FollowUp> {
+  // No absence drops off the list until its household has been reached about that very half day.
+  claim every household: Text, absence: Absence {
+    if needs_call(absence, household, record, office) {
+      any row in result { row.household == household and row.absences.has(absence) }
+    }
+  }
+
+  // No home is called about nothing, or about anything else.
+  claim every row in result {
+    row.absences.size > 0
+      and every absence in row.absences { needs_call(absence, row.household, record, office) }
+  }
+
+  open = record.open_absences(office)
+  var rows = List<FollowUp>()
+  for household, _ in office.roster.households {
+    absences = (open.get(household) else []).filter(
+      absence => absence.half_day.date < office.today
+        and not record.calls.has_reached(household, absence)
+    )
+    oldest = absences.min_by(absence => absence.half_day.rank())?.half_day else continue
+    rows.push(FollowUp { household, absences, oldest })
+  }
+
+  rows.sort_by(row => row.oldest.rank())
+  rows
+}
