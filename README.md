@@ -65,7 +65,8 @@ line or a file that can't be read or written, and 3 if the work was done but its
 
 The report has two lists of homes to call: today's, and the earlier absences to follow up, oldest
 first. An enrolled child's unexplained half day stays on the second while it's in the window, waiting
-or not, until you record a `reached` call about it.
+or not, until you record a `reached` call about it. In both, a row ends with `reached` if each of its
+half days has had such a call, or else with the number of unanswered calls about any of them, if any.
 
 A call is about the half days in the window that are unexplained when you record it, for the
 household's children who are enrolled today, and it's refused if there are none. It never takes in

@@ -20,6 +20,21 @@ pub fn CallLog.has_reached(self, household: Str, absence: Absence) -> Bool {
   @to(household).any(call => call.outcome == :reached and call.about.has(absence))
 }
 
+// How far the office has got with asking a household about some half days.
+pub type Progress = untried | unanswered(calls: Size) | reached
+
+pub fn CallLog.progress(self, household: Str, absences: [Absence]) -> Progress {
+  // A call about one half day never makes the office think that another has been dealt with.
+  claim (result is :reached) == every absence in absences {
+    any call in @to(household) { call.outcome == :reached and call.about.has(absence) }
+  }
+
+  if absences.all(absence => @has_reached(household, absence)) { return :reached }
+  tries = @to(household)
+    .count(call => call.outcome == :unanswered and absences.any(absence => call.about.has(absence)))
+  if tries > 0 { :unanswered(tries) } else { :untried }
+}
+
 pub fn CallLog.households(self) -> List<Text> { @by_household.keys() }
 
 // The ids of all the pupils that a call is about.

@@ -806,6 +806,37 @@ test "a morning is followed up before that afternoon, and a tie goes by househol
   })
 }
 
+test "a morning's call doesn't cover a child who is still away that afternoon" with scenarios {
+  in_school(() => {
+    write_file("more.csv", register_headings + "2024-09-02,pm,3B,ben,absent")
+    row = "Rosa Diaz (H1)  555-0101  Ben Diaz (ben)"
+    _ = output(2, "morning 3B.csv")
+    for (outcome, cell) in [
+      ("unanswered", "1 unanswered"),
+      ("reached", "reached"),
+      ("unanswered", "reached"),
+    ] {
+      _ = output(2, "called H1 {outcome}")
+      expect output(2, "morning").contains("{row}  {cell}\n")
+    }
+
+    expect output(2, "morning more.csv").contains("{row}  2 unanswered\n")
+    expect follow_ups(3) == ["{row}: 1 half day since 2024-09-02"]
+
+    _ = output(3, "called H1 unanswered")
+    expect follow_ups(3) == ["{row}: 1 half day since 2024-09-02  1 unanswered"]
+  })
+}
+
+test "a sibling who has turned up has no bearing on today's row" with scenarios {
+  in_school(() => {
+    write_file("more.csv", register_headings + "2024-09-02,pm,3B,ben,present")
+    _ = output(2, "morning 1A.csv")
+    _ = output(2, "called H1 reached")
+    expect output(2, "morning 3B.csv more.csv").contains("555-0101  Ana Diaz (ana)  reached\n")
+  })
+}
+
 test "a record that an older version saved opens with no calls" with scenarios {
   in_school(() => {
     write_file(

@@ -157,6 +157,14 @@ fn Home.has_heard(self, slot: Slot) -> Bool {
   @rings.any(ring => ring.was_answered and ring.about.has(slot))
 }
 
+// The cell that ends a row about these half days, if there is one.
+pub fn Home.last_cell(self, listed: [Slot]) -> Text? {
+  if listed.all(slot => @has_heard(slot)) { return "reached" }
+  missed =
+    @rings.filter(ring => not ring.was_answered and Set.of(ring.about).has_any(Set.of(listed)))
+  if missed.is_empty() { none } else { "{missed.size} unanswered" }
+}
+
 pub fn Home.to_follow_up(self, facts: Facts) -> List<Slot> {
   facts.unexplained(@id).filter(slot => slot.1 < facts.today and not @has_heard(slot))
 }

@@ -309,8 +309,7 @@ fn Trial.morning(edit self, before: Trial) {
   printed = report.morning(@record, @office, before.record.attendance)
 
   expect rows_under(printed, "Missing registers") == missing_rows(@facts)
-  expect rows_under(printed, "Unaccounted for").map(row => (row[0], row[2])).sorted()
-    == call_rows(@facts)
+  expect rows_under(printed, "Unaccounted for").sorted() == call_rows(@facts, @homes)
   expect rows_under(printed, "Earlier absences") == follow_up_rows(@facts, @homes)
   expect rows_under(printed, "Corrections made") == correction_rows(before.facts, @facts)
 
@@ -391,19 +390,28 @@ fn missing_rows(facts: Facts) -> Rows {
   rows
 }
 
-fn call_rows(facts: Facts) -> List<(Text, Text)> {
-  var rows = List<(Text, Text)>()
-  for (home, parent) in [("H1", "Rosa Diaz"), ("H2", "Sam Okafor")] {
-    children = Child.all.filter(child => facts.homes[child] == home and facts.needs_call(child))
-    if not children.is_empty() { rows.push(("{parent} ({home})", labels(children))) }
+fn call_rows(facts: Facts, homes: [Home]) -> Rows {
+  var rows = Rows()
+  for home in homes {
+    children = Child.all.filter(child => facts.homes[child] == home.id and facts.needs_call(child))
+    listed = slots([facts.today])
+      .filter(slot => children.has(slot.0) and facts.status(slot) == :unexplained)
+    if not children.is_empty() { rows.push(home_row(home, labels(children), listed)) }
   }
 
   rows
 }
 
-fn home_row(home: Home, children: Str) -> List<Text> {
-  if home.id == "H1" { return ["Rosa Diaz (H1)", "555-0101", children] }
-  ["Sam Okafor (H2)", "555-0102", children]
+fn home_row(home: Home, children: Str, listed: [Slot]) -> List<Text> {
+  (parent, phone) = if home.id == "H1" {
+    ("Rosa Diaz", "555-0101")
+  } else {
+    ("Sam Okafor", "555-0102")
+  }
+
+  var row: List<Text> = ["{parent} ({home.id})", phone, children]
+  if home.last_cell(listed) is some(cell) { row.push(cell) }
+  row
 }
 
 fn follow_up_rows(facts: Facts, homes: [Home]) -> Rows {
@@ -420,7 +428,7 @@ fn follow_up_rows(facts: Facts, homes: [Home]) -> Rows {
       )
     }
 
-    rows.push((oldest, place, home_row(home, children.join(", "))))
+    rows.push((oldest, place, home_row(home, children.join(", "), listed)))
   }
 
   rows.sorted().map(row => row.2)

@@ -51,7 +51,9 @@ fn call_rows(record: Record, office: Office) -> Rows {
   for id, children in roll_call.calls(
     record.attendance, office.school.calendar, pupils, office.today,
   ) {
-    rows.push(call_row(office, id, children.map(child => child.label())))
+    absences =
+      roll_call.unexplained_today(record.attendance, office.school.calendar, children, office.today)
+    rows.push(call_row(record, office, id, children.map(child => child.label()), absences))
   }
 
   rows
@@ -64,13 +66,26 @@ fn follow_up_rows(record: Record, office: Office) -> Rows {
       "{child}: {amount(absences)} since {absences[0].half_day.date}"
     })
 
-    call_row(office, row.household, children)
+    call_row(record, office, row.household, children, row.absences)
   })
 }
 
-fn call_row(office: Office, id: Str, children: [Text]) -> List<Text> {
+fn call_row(
+  record: Record,
+  office: Office,
+  id: Str,
+  children: [Text],
+  absences: [Absence],
+) -> List<Text> {
   household = office.roster.household(id)
-  [household.label(), household.phone_label(), children.join(", ")]
+  var row: List<Text> = [household.label(), household.phone_label(), children.join(", ")]
+  match record.calls.progress(id, absences) {
+    :untried => {}
+    :unanswered(calls) => row.push("{calls} unanswered")
+    :reached => row.push("reached")
+  }
+
+  row
 }
 
 fn correction_rows(record: Record, office: Office, before: Attendance) -> Rows {

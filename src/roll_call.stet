@@ -1,7 +1,8 @@
 // Who nobody can account for: the registers that are missing, and the homes to call.
 import time { Date }
 import ./attendance { Attendance }
-import ./calendar { Calendar, HalfDay }
+import ./calendar { Calendar, HalfDay, Session }
+import ./letter { Absence }
 import ./roster { Pupil }
 
 // A register that's missing, or that leaves out some of its class.
@@ -186,4 +187,32 @@ pub fn calls(
   }
 
   by_household
+}
+
+// The half days that today's call about these children has to cover.
+pub fn unexplained_today(
+  attendance: Attendance,
+  calendar: Calendar,
+  children: [Pupil],
+  today: Date,
+) -> List<Absence> {
+  claim every absence: Absence {
+    result.has(absence)
+      == (absence.half_day.date == today and any child in children {
+        child.id == absence.pupil
+          and attendance.status(calendar, child, absence.half_day) == :unexplained
+      })
+  }
+
+  var absences = List<Absence>()
+  for child in children {
+    for session in Session.all {
+      half_day = HalfDay { date: today, session }
+      if attendance.status(calendar, child, half_day) == :unexplained {
+        absences.push(Absence { pupil: child.id, half_day })
+      }
+    }
+  }
+
+  absences
 }
