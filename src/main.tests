@@ -837,6 +837,183 @@ test "a sibling who has turned up has no bearing on today's row" with scenarios 
   })
 }
 
+const example_school_json: Str = embed "../example/school.json"
+const example_households_csv: Str = embed "../example/households.csv"
+const example_pupils_csv: Str = embed "../example/pupils.csv"
+const example_registers_csv: Str = embed "../example/inbox/registers.csv"
+
+test "the example school's first week, with two days to explain" with scenarios {
+  in_school(() => {
+    write_file(
+      "school.json",
+      example_school_json.replace(`"letters"`, `"explain_days": 2, "letters"`),
+    )
+    write_file("households.csv", example_households_csv)
+    write_file("pupils.csv", example_pupils_csv)
+    write_file("registers.csv", example_registers_csv)
+    expect output(5, "morning registers.csv") == """
+      Attendance on 2024-09-05
+
+      Missing registers:
+        2024-09-05 am  2A  not handed in
+        2024-09-05 pm  2A  not handed in
+
+      Unaccounted for today, by household to call:
+        Rosa Diaz (H1)  555-0101  Ana Diaz (101), Ben Diaz (301)
+
+      Earlier absences to follow up, by household to call:
+        Rosa Diaz (H1)  555-0101  Ana Diaz (101): 4 half days since 2024-09-03
+
+      Corrections made by this run: none
+
+      Letters canceled today, not to be mailed: none
+
+      Mailed letters to correct with the family: none
+
+      Letters to mail: none
+
+      """
+
+    expect output(5, "called H1 unanswered") == "H1: unanswered on 2024-09-05\n"
+
+    write_file(
+      "friday.csv",
+      register_headings + """
+        2024-09-06,am,1A,101,absent
+        2024-09-06,am,1A,102,present
+        2024-09-06,am,3B,301,present
+        2024-09-06,pm,1A,101,absent
+        2024-09-06,pm,1A,102,present
+        2024-09-06,pm,3B,301,present
+        """,
+    )
+    expect output(6, "morning friday.csv") == """
+      Attendance on 2024-09-06
+
+      Missing registers:
+        2024-09-05 am  2A  not handed in
+        2024-09-05 pm  2A  not handed in
+        2024-09-06 am  2A  not handed in
+        2024-09-06 pm  2A  not handed in
+
+      Unaccounted for today, by household to call:
+        Rosa Diaz (H1)  555-0101  Ana Diaz (101)
+
+      Earlier absences to follow up, by household to call:
+        Rosa Diaz (H1)   555-0101  Ana Diaz (101): 6 half days since 2024-09-03, Ben Diaz (301): 2 half days since 2024-09-05  1 unanswered
+        Sam Okafor (H2)  555-0102  Cy Okafor (102): 1 half day since 2024-09-05
+
+      Corrections made by this run: none
+
+      Letters canceled today, not to be mailed: none
+
+      Mailed letters to correct with the family: none
+
+      Letters to mail:
+        H1-1  Attendance reminder  Rosa Diaz  Ana Diaz: 4 half days
+
+      """
+
+    expect output(6, "called H1 reached") == "H1: reached on 2024-09-06\n"
+
+    write_file(
+      "late.csv",
+      register_headings + """
+        2024-09-03,pm,1A,102,absent
+        2024-09-04,pm,3B,301,absent
+        2024-09-05,am,2A,201,absent
+        2024-09-05,pm,2A,201,absent
+        2024-09-06,am,2A,201,absent
+        2024-09-06,pm,2A,201,absent
+        """,
+    )
+    write_file("notes.csv", note_headings + "201,2024-09-05,2024-09-06,,unexcused,family trip")
+    expect output(6, "morning late.csv notes.csv") == """
+      Attendance on 2024-09-06
+
+      Missing registers: none
+
+      Unaccounted for today, by household to call:
+        Rosa Diaz (H1)  555-0101  Ana Diaz (101)  reached
+
+      Earlier absences to follow up, by household to call:
+        Sam Okafor (H2)  555-0102  Cy Okafor (102): 2 half days since 2024-09-03
+        Rosa Diaz (H1)   555-0101  Ben Diaz (301): 1 half day since 2024-09-04
+
+      Corrections made by this run:
+        Cy Okafor (102)  2024-09-03 pm  was present, now unexplained
+        Ben Diaz (301)   2024-09-04 pm  was present, now unexplained
+
+      Letters canceled today, not to be mailed: none
+
+      Mailed letters to correct with the family: none
+
+      Letters to mail:
+        H1-1  Attendance reminder  Rosa Diaz  Ana Diaz: 4 half days
+        H3-1  Attendance reminder  Lee Park   Dev Park: 4 half days
+
+      """
+
+    write_file("mistake.csv", note_headings + "201,2024-09-05,2024-09-06,,void,wrong child")
+    expect output(6, "morning mistake.csv") == """
+      Attendance on 2024-09-06
+
+      Missing registers: none
+
+      Unaccounted for today, by household to call:
+        Rosa Diaz (H1)  555-0101  Ana Diaz (101)  reached
+        Lee Park (H3)   555-0103  Dev Park (201)
+
+      Earlier absences to follow up, by household to call:
+        Sam Okafor (H2)  555-0102  Cy Okafor (102): 2 half days since 2024-09-03
+        Rosa Diaz (H1)   555-0101  Ben Diaz (301): 1 half day since 2024-09-04
+        Lee Park (H3)    555-0103  Dev Park (201): 2 half days since 2024-09-05
+
+      Corrections made by this run:
+        Dev Park (201)  2024-09-05 am  was unexcused, now unexplained
+        Dev Park (201)  2024-09-05 pm  was unexcused, now unexplained
+        Dev Park (201)  2024-09-06 am  was unexcused, now unexplained
+        Dev Park (201)  2024-09-06 pm  was unexcused, now unexplained
+
+      Letters canceled today, not to be mailed:
+        H3-1  Attendance reminder  Lee Park  the family still has time to explain a day that it cites
+
+      Mailed letters to correct with the family: none
+
+      Letters to mail:
+        H1-1  Attendance reminder  Rosa Diaz  Ana Diaz: 4 half days
+
+      """
+
+    expect output(6, "household H1") == """
+      Letters to Rosa Diaz (H1), who is at stage 0:
+        H1-1  Attendance reminder  Ana Diaz: 4 half days  to be mailed
+
+      Calls:
+        2024-09-05  unanswered  Ana Diaz: 6 half days, Ben Diaz: 2 half days
+        2024-09-06  reached     Ana Diaz: 8 half days, Ben Diaz: 2 half days
+
+      """
+
+    expect output(9, "called H1 void") == "H1: took back the call of 2024-09-06\n"
+  })
+}
+
+test "absences are followed up across a holiday, whatever letters have gone out" with scenarios {
+  in_school(() => {
+    before_the_holiday()
+    write_file("trip.csv", note_headings + "ana,2024-12-16,,,unexcused,a trip")
+    write_file("void.csv", register_headings + "2024-12-20,pm,1A,ana,void")
+    ana = "Rosa Diaz (H1)  555-0101  Ana Diaz (ana)"
+    expect follow_ups(december_20, "trip.csv") == ["{ana}: 6 half days since 2024-12-17"]
+
+    _ = output(december_20, "sent H1-1")
+    expect follow_ups(january_6) == ["{ana}: 8 half days since 2024-12-17"]
+    expect follow_ups(january_6 + 1) == ["{ana}: 8 half days since 2024-12-17"]
+    expect follow_ups(january_6 + 1, "void.csv") == ["{ana}: 7 half days since 2024-12-17"]
+  })
+}
+
 test "a record that an older version saved opens with no calls" with scenarios {
   in_school(() => {
     write_file(

@@ -39,7 +39,7 @@ expect_exit 2 morning missing.csv
 expect_text 'no such file or folder'
 
 expect_exit 0 --help
-expect_text 'morning [FILES...]  merge registers'
+expect_text 'morning [FILES...]        merge registers'
 
 # With no options, it uses the current folder and the real date, when the example's year is over.
 (cd school && "$PROGRAM" morning) > out

@@ -1,6 +1,7 @@
 #!/bin/sh
 # Runs each command on a large school's whole year: 1,200 pupils in 600 households, for 192 days.
-# One pupil in ten never comes, and is then excused for all of it. Last, every mark is taken back.
+# One pupil in ten never comes, is called about, and is then excused for all of it. Last, every mark
+# is taken back.
 set -eu
 
 cp "$(dirname "$0")/../example/school.json" .
@@ -40,6 +41,13 @@ letters=$(seq -f 'H%g-1' 0 10 590)
 expect_lines 60 'Attendance reminder' morning registers.csv
 expect_lines 120 'missed 60 half days' print
 expect_lines 60 'response due by 2025-06-23' sent $letters
+
+sed 's/"letters"/"explain_days": 5, &/' "$(dirname "$0")/../example/school.json" > school.json
+expect_lines 1 'H0: reached on 2025-06-13' called H0 reached
+expect_lines 59 '58 half days since 2025-05-05' morning
+expect_lines 1 'reached  Child 0: 60 half days, Child 600: 60 half days' household H0
+expect_lines 1 'took back the call' called H0 void
+
 expect_lines 60 'withdrawn' morning notes.csv
 expect_lines 60 'has been told' told $letters
 expect_lines 1 'at stage 0' household H0
