@@ -103,6 +103,12 @@ pub fn Calendar.window_start(self, today: Date, days: Size) -> Date {
   prove is_rising(school_days)
   if days > 0 and school_days.size > 0 {
     proof count_from(school_days, max(school_days.size - days, 0))
+    prove every date in school_days {
+      (date >= school_days[max(school_days.size - days, 0)])
+        == (@school_days_after(date, today) < days)
+    } by {
+      count_from(school_days, school_days.find(date) else 0)
+    }
   }
 
   school_days.last_items(days).first() else @year.from
@@ -117,4 +123,5 @@ spec fn is_rising(dates: [Date]) -> Bool {
 proof fn count_from(dates: [Date], at: Int) {
   require is_rising(dates), 0 <= at < dates.size
   claim dates.count(date => date >= dates[at]) == dates.size - at
+  claim dates.count(date => date > dates[at]) == dates.size - at - 1
 }

@@ -18,6 +18,11 @@ spec fn needs_call(absence: Absence, household: Str, record: Record, office: Off
     }
 }
 
+spec fn FollowUp.is_true(self, record: Record, office: Office) -> Bool {
+  @absences.size > 0
+    and every absence in @absences { needs_call(absence, @household, record, office) }
+}
+
 // The household with the oldest half day comes first, and ties go in the roster's order.
 pub fn list(record: Record, office: Office) -> List<FollowUp> {
   // No absence drops off the list until its household has been reached about that very half day.
@@ -28,14 +33,19 @@ pub fn list(record: Record, office: Office) -> List<FollowUp> {
   }
 
   // No home is called about nothing, or about anything else.
-  claim every row in result {
-    row.absences.size > 0
-      and every absence in row.absences { needs_call(absence, row.household, record, office) }
-  }
+  claim every row in result { row.is_true(record, office) }
 
   open = record.open_absences(office)
   var rows = List<FollowUp>()
   for household, _ in office.roster.households {
+    invariant every done: Text, absence: Absence {
+      if needs_call(absence, done, record, office) and not _rest.has(done) {
+        any row in rows { row.household == done and row.absences.has(absence) }
+      }
+    }
+
+    invariant every row in rows { row.is_true(record, office) }
+
     absences = (open.get(household) else []).filter(
       absence => absence.half_day.date < office.today
         and not record.calls.has_reached(household, absence)

@@ -157,7 +157,23 @@ fn unexplained(attendance: Attendance, office: Office, days: Count) -> Set<Absen
   half_days = calendar.half_days_through(office.today).filter(half_day => half_day.date >= start)
   var found = Set<Absence>()
   for id, pupil in office.roster.pupils {
-    for half_day in half_days {
+    invariant every absence: Absence {
+      found.has(absence)
+        == (is_unexplained(absence, attendance, office)
+          and half_days.has(absence.half_day)
+          and not _rest.has(absence.pupil))
+    }
+
+    spec before = found
+    for at, half_day in half_days {
+      invariant every absence: Absence {
+        found.has(absence)
+          == (before.has(absence)
+            or (absence.pupil == id
+              and half_days[..at].has(absence.half_day)
+              and is_unexplained(absence, attendance, office)))
+      }
+
       if attendance.status(calendar, pupil, half_day) == :unexplained {
         found.add(Absence { pupil: id, half_day })
       }
@@ -280,9 +296,9 @@ pub fn Record.review_letters(edit self, office: Office) {
     )
   }
 
-  // No mailing is forgotten, and the attendance is left alone.
+  // No mailing is forgotten, and the attendance and the calls are left alone.
   claim every id: Text { @family(id).has_same_mailings((old self).family(id)) }
-  claim identical(@attendance, old @attendance)
+  claim identical(@attendance, old @attendance) and identical(@calls, old @calls)
 
   counted = absences(@attendance, office)
   waiting = still_waiting(@attendance, office)
@@ -414,6 +430,7 @@ pub fn Record.drafts_to_print(self, office: Office, ids: [LetterId]) -> List<(Le
 
 spec fn Record.changes_only(self, household: Str, before: Record) -> Bool {
   identical(@attendance, before.attendance)
+    and identical(@calls, before.calls)
     and every other: Text { other == household or @family(other) == before.family(other) }
 }
 
