@@ -139,25 +139,33 @@ lists and letters that are about to be put into words. These hold for every inpu
 - **Missing registers.** Every child who should have a mark by now and has none is reported under
   their class, and no other child is. The register is called missing just when nobody in the class
   has a mark.
-- **Calls.** A child is on their household's call just when they're absent today with no word from
-  home, and haven't turned up since. Every call is about at least one such child.
+- **Today's list.** A child is on their household's row just when they're absent today with no word
+  from home, and haven't turned up since. Every row has at least one such child.
+- **Following up.** An enrolled child's earlier unexplained half day is on their household's row while
+  it's in the window, unless a `reached` call to that household was about it. Nothing else is listed.
+  In both lists, a row counts as `reached` just when each of its half days has had such a call.
+- **Calls.** A new call is about just the unexplained half days in the window of the household's
+  enrolled children, and is refused just when there are none. `void` removes only the household's
+  latest call. Neither changes anything else in the record, so no status or letter.
 - **Drafts.** The morning's report follows a review of every household. One that has a child at the
-  next letter's threshold, and no response period running, then has a draft. Every draft is for the
-  next stage, cites only absences that count, and names only the household's own enrolled children
-  who are at its threshold. The window holds the school's number of school days, or all of them so
-  far. A family's draft is canceled only if it no longer fits.
+  next letter's threshold, waiting half days aside, and no response period running, then has a draft.
+  Every draft is for the next stage, cites only absences that count and aren't waiting, and names only
+  the household's own enrolled children who are at its threshold. A half day waits just as long as
+  `explain_days` says. The window holds the school's number of school days, or all of them so far.
+  A family's draft is canceled only if it no longer fits.
 - **Mailed letters.** After that review, a letter is flagged over each day that it cites and that no
   longer counts, unless the family has been told of that day, or of enough to withdraw the letter.
-  It's flagged over no other day. It's withdrawn just when no child is at its threshold on the days
-  that are left. Recording that a family was told clears no other letter's flag.
+  It's flagged over no other day, and so never for waiting. It's withdrawn just when no child is at
+  its threshold on the days that are left. Recording that a family was told clears no other letter's
+  flag.
 - **Response periods.** A mailing's period ends on the first school day that gives the family all the
   days that the letter promised, or as counted if the year has no such day. It's over only once that
   date has passed, and no review moves it.
 - **Order.** No letter is recorded as mailed until one of the stage before it has been, and every
   earlier letter's response period has ended. A review drafts none sooner, or on the strength of a
   withdrawn letter, and forgets no mailing. A canceled letter's id never names a later draft.
-- **Printing.** No letter is printed over a day that's excused or doesn't otherwise count, or about
-  another household's child, even if the school's files have changed since the review. That's
+- **Printing.** No letter is printed over a day that's excused, waiting or doesn't otherwise count, or
+  about another household's child, even if the school's files have changed since the review. That's
   because `print` reviews the letters again each time, and refuses any that's out of date.
 - **Saving.** Only one function writes files. It takes the lock before it reads the record, and saves
   at most once. A record that's unreadable or damaged is never taken for a new one.
@@ -176,7 +184,9 @@ Only tested:
   That includes ditto marks, sign-ins before 06:00 and reading `void`.
 - Working out today's date and the half of the day, and passing each command its arguments.
 - The words of the report and the letters, and that they show all that was worked out.
-- That a mailing in an older version's record keeps its date.
+- The order of the follow-up list, its dates and tallies, and the count of unanswered calls.
+- Which reason a canceled draft is given, and that `called` does nothing but record or void the call.
+- That a mailing in an older version's record keeps its date, and that such a record has no calls.
 - That `print` accepts the drafts that are up to date, and `told` a letter that's flagged.
 - That `print` refuses a draft whose stage, settings or window no longer call for it.
 - That a family gets each title once and in order, however the list of letters is changed.
@@ -185,5 +195,6 @@ Only tested:
 
 The record, the morning's report and the choice of letters to print are also compared with a plain
 model, src/model.tests, over generated weeks of school. Those have files of several rows, bad rows,
-half-day notes, void marks and sign-ins, and changes to the roster, the closures, the window and the
-letters' thresholds and periods. A script runs a whole year of 1,200 pupils.
+half-day notes, void marks and sign-ins, calls made and taken back, and changes to the roster, the
+closures, the window, the time to explain and the letters' thresholds and periods. A script runs a
+whole year of 1,200 pupils.
