@@ -1,7 +1,12 @@
 # Notes
 
 ## Open questions
-None.
+- Should the record be able to say that a letter really went out too soon? `sent --on` refuses a date
+  that would put one of a household's letters before the end of an earlier one's response period,
+  since rules 4 and 8 outrank it. As everywhere else, a withdrawn letter's period counts, even if the
+  letter after it is no sterner. So if that did happen, the true date can't be recorded.
+- Should `sent --on` refuse a date before the absences that the letter cites? No earliest date was
+  asked for, so it's taken on trust. A mistyped month or year can end the response period at once.
 
 ## Rules that must always hold
 1. A register that wasn't handed in is reported as missing, and makes nobody present or absent.
@@ -15,12 +20,14 @@ None.
 6. A run saves all that it was given or none of it, and never loses what another run saved.
 7. A half day whose mark was taken back is reported as unmarked, and nobody is called or written to
    over it.
-8. No family gets a sterner letter until the date that `sent` gave them to respond by has passed, and
-   that date never gives them less time than the letter promised.
+8. No family gets a sterner letter until the date that `sent` last gave them to respond by has passed,
+   and that date never gives them less time than the letter promised.
 9. No letter is drafted or printed over a half day that the family still has time to explain.
 10. An enrolled child's earlier unexplained absence stays on the follow-up list while it's in the
     window, until their household has been reached about that very half day.
 11. Recording or taking back a call never changes a status or a letter.
+12. A letter's response period runs from the mailing date that's shown for it.
+13. Giving a mailing date changes no status, no call and no other household's letters.
 
 ## Other rules
 - A register is missing if nobody in the class has a mark. Otherwise the children that it leaves out
@@ -58,6 +65,8 @@ None.
   cites stops counting or waits again, the family's stage or that letter's settings change, or a child
   that it names leaves the school or the household or falls under the threshold, which waiting half
   days don't help to meet. If a letter is still due, one with a new id replaces it.
+- A draft is also canceled if an earlier letter's new date has its response period running again.
+  The next `morning` does that, so the draft is kept if the date is put back, or the period ends, first.
 - A canceled letter can't be printed or recorded as sent. Nor does a draft print if the next
   `morning` would cancel it, though `sent` still accepts it, since it may already have gone out.
 - A corrected or void mark, a sign-in, a closure or a change of enrollment dates affects letters as a
@@ -73,7 +82,9 @@ None.
   next school day, or ends as counted if the year has none left.
 - That date is fixed when `sent` records the mailing, and no later change to the calendar moves it.
   A mailing that was recorded before periods ran on to a school day keeps the date that it was given.
-- `sent` takes `--today` on trust, so that a mailing can be recorded late.
+  Only `sent --on` with a different mailing date works it out again.
+- `sent` takes `--today` and `--on` on trust. `--on` can't be after `--today`, if that's given.
+- `sent --on` can change a withdrawn letter's date too. It names every letter that it refuses.
 - No letter is drafted during any response period, even a withdrawn letter's. A period includes its
   last day, and keeps the length that the letter promised if the settings change.
 - Letters are still drafted after the school year ends, from its last window.
