@@ -11,6 +11,7 @@ pub table Lapse    | explanation: Str {
   stage_changed    | "a correction to an earlier letter changed the family's stage"
   settings_changed | "the school's settings for this letter changed"
   no_longer_due    | "a child that it names has left, or is now under the threshold"
+  period_running   | "the family still has time to respond to an earlier letter"
 }
 
 pub data Canceled { letter: Letter, canceled_on: Date, why: Lapse }
@@ -82,8 +83,9 @@ pub spec fn Family.is_owed_letter(self, notices: [Notice], recent: [Absence], to
     and any absence in recent { tally(recent, absence.pupil) >= next.half_days }
 }
 
-// Whether this is the family's next letter as the school words it now, every day that it cites
-// counts and isn't waiting, and every child that it names is at its threshold.
+// Whether this is the family's next letter as the school words it now, no response period is
+// running, every day that it cites counts and isn't waiting, and every child that it names is at
+// its threshold.
 pub spec fn Family.deserves(
   self,
   letter: Letter,
@@ -91,8 +93,10 @@ pub spec fn Family.deserves(
   counted: Set<Absence>,
   waiting: Set<Absence>,
   recent: [Absence],
+  today: Date,
 ) -> Bool {
   letter.stage == @stage() + 1
+    and @has_had_time(today)
     and notices.get(letter.stage - 1) == letter.notice
     and every absence in letter.cited {
       counted.has(absence)
@@ -122,7 +126,7 @@ pub spec fn Family.is_up_to_date(
     mailed.owns_up(counted) and mailed.is_fairly_flagged(counted)
   })
     and if @draft is some(draft) {
-      @deserves(draft, notices, counted, waiting, recent)
+      @deserves(draft, notices, counted, waiting, recent, today)
     } else {
       not @is_owed_letter(notices, recent, today)
     }
@@ -139,7 +143,7 @@ pub spec fn Family.follows(
   today: Date,
 ) -> Bool {
   @draft == before.draft
-    or (not (before.draft is some(was) and @deserves(was, notices, counted, waiting, recent))
+    or (not (before.draft is some(was) and @deserves(was, notices, counted, waiting, recent, today))
       and (@draft is none or @has_had_time(today)))
 }
 
@@ -186,7 +190,8 @@ pub fn Family.review(
   claim @is_up_to_date(notices, counted, waiting, recent, today)
 
   // A draft is kept for as long as it's deserved. Otherwise it's put among the canceled ones.
-  claim if old @draft is some(was) and not @deserves(was, notices, counted, waiting, recent) {
+  claim if old @draft is some(was)
+      and not @deserves(was, notices, counted, waiting, recent, today) {
     @canceled.size == (old @canceled).size + 1
       and (old @canceled).is_prefix_of(@canceled)
       and @canceled.last() is some(lapsed)
@@ -196,13 +201,13 @@ pub fn Family.review(
     @canceled == old @canceled and (old @draft is none or @draft == old @draft)
   }
 
-  // A new draft waits for every response period, and leaves out no child.
-  claim if @draft is some(draft) and @draft != old @draft {
-    @has_had_time(today) and cites_all(draft, recent)
-  }
+  // No letter waits to be mailed during a response period, and a new one leaves out no child.
+  claim @draft is none or @has_had_time(today)
+  claim if @draft is some(draft) and @draft != old @draft { cites_all(draft, recent) }
 
   @mailed = @mailed.map(mailed => mailed.reviewed(counted))
-  if @draft is some(letter) and @lapse(letter, notices, counted, waiting, recent) is some(why) {
+  if @draft is some(letter)
+      and @lapse(letter, notices, counted, waiting, recent, today) is some(why) {
     @canceled.push(Canceled { letter, canceled_on: today, why })
     @draft = none
   }
@@ -218,8 +223,9 @@ fn Family.lapse(
   counted: Set<Absence>,
   waiting: Set<Absence>,
   recent: [Absence],
+  today: Date,
 ) -> Lapse? {
-  claim (result is none) == @deserves(draft, notices, counted, waiting, recent)
+  claim (result is none) == @deserves(draft, notices, counted, waiting, recent, today)
 
   if not draft.cited.all(absence => counted.has(absence)) { return :corrected }
   if draft.cited.any(absence => waiting.has(absence)) { return :waiting_again }
@@ -230,6 +236,9 @@ fn Family.lapse(
   if not draft.cited.all(cited => still_due.any(absence => absence.pupil == cited.pupil)) {
     return :no_longer_due
   }
+
+  // An earlier letter may have been given a new date since this one was drafted.
+  if not @mailed.all(mailed => mailed.has_period_ended(today)) { return :period_running }
 
   none
 }

@@ -321,6 +321,17 @@ test "a record that was edited by hand can't hurry the sterner letter" with scen
       each("print", "sent H1-2"),
       "letter H1-2 has to wait for an earlier one's response period",
     )
+
+    expect output(6, "morning").ends_with("""
+      Letters canceled today, not to be mailed:
+        H1-2  Warning  Rosa Diaz  the family still has time to respond to an earlier letter
+
+      Mailed letters to correct with the family: none
+
+      Letters to mail: none
+
+      """)
+    expect output(7, "morning").ends_with("H1-3  Warning  Rosa Diaz  Ana Diaz: 4 half days\n")
   })
 }
 

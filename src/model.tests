@@ -182,8 +182,10 @@ pub fn Home.review(edit self, facts: Facts) {
 
   recent = facts.window(@id).filter(slot => facts.counts(slot) and not facts.waits(slot))
   next = @stage() + 1
+  is_waiting = @mailed.any(paper => facts.today <= paper.respond_by)
   if @draft is some(paper) {
     if paper.stage == next
+        and not is_waiting
         and facts.rules.get(next - 1) == paper.rule
         and not paper.cited.any(slot => facts.waits(slot))
         and paper.cited.all(slot => facts.counts(slot) and is_over(slot.0, recent, paper.rule)) {
@@ -196,7 +198,6 @@ pub fn Home.review(edit self, facts: Facts) {
 
   rule = facts.rules.get(next - 1) else return
   cited = recent.filter(slot => is_over(slot.0, recent, rule))
-  is_waiting = @mailed.any(paper => facts.today <= paper.respond_by)
   if cited.size > 0 and not is_waiting {
     @draft = Paper { number: @mailed.size + @canceled_on.size + 1, stage: next, rule, cited }
   }
