@@ -267,16 +267,47 @@ fn Family.due(self, notices: [Notice], recent: [Absence], today: Date) -> Letter
 
 pub type NotMailed = no_draft | too_soon
 
-pub fn Family.mail_draft(edit self, today: Date, calendar: Calendar) {
+pub fn Family.mail_draft(edit self, sent_on: Date, calendar: Calendar) {
   claim succeeds
-    == (old @draft is not none and (old @mailed).all(mailed => mailed.has_period_ended(today)))
+    == (old @draft is not none and (old @mailed).all(mailed => mailed.has_period_ended(sent_on)))
   claim if succeeds and old @draft is some(letter) {
-    @draft is none and @mailed == old @mailed + [Mailed(letter, today, calendar)]
+    @draft is none and @mailed == old @mailed + [Mailed(letter, sent_on, calendar)]
   }
 
-  if not @mailed.all(mailed => mailed.has_period_ended(today)) { fail NotMailed.too_soon }
+  if not @mailed.all(mailed => mailed.has_period_ended(sent_on)) { fail NotMailed.too_soon }
   letter = @draft.take() else fail NotMailed.no_draft
-  @mailed.push(Mailed(letter, today, calendar))
+  @mailed.push(Mailed(letter, sent_on, calendar))
+}
+
+pub table BadDate | explanation: Str {
+  too_soon        | "that's before the end of an earlier letter's response period"
+  too_late        | "a later letter was mailed before its response period would end"
+}
+
+// Changes the day that `mailed[at]` went out.
+pub fn Family.redate(edit self, at: Size, sent_on: Date, calendar: Calendar) {
+  require at < @mailed.size
+
+  spec wanted = (old @mailed)[at].redated(sent_on, calendar)
+  claim succeeds == (old self).has_room_for(at, wanted)
+  claim @mailed == if succeeds { (old @mailed).with_item_at(at, wanted) } else { old @mailed }
+  claim @draft == old @draft and @canceled == old @canceled
+
+  moved = @mailed[at].redated(sent_on, calendar)
+  if not @mailed[..at].all(earlier => earlier.has_period_ended(sent_on)) { fail BadDate.too_soon }
+  if not @mailed[at + 1..].all(later => moved.has_period_ended(later.sent_on)) {
+    fail BadDate.too_late
+  }
+
+  @mailed[at] = moved
+}
+
+// Whether `moved` could take the place of `mailed[at]` without cutting a response period short.
+pub spec fn Family.has_room_for(self, at: Int, moved: Mailed) -> Bool {
+  every i, other in @mailed {
+    (if i < at { other.has_period_ended(moved.sent_on) })
+      and (if i > at { moved.has_period_ended(other.sent_on) })
+  }
 }
 
 // Records that the family has been told of the corrections to `mailed[at]`, which clears its flag.

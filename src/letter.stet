@@ -61,7 +61,7 @@ pub data Mailed {
   told: List<Absence> = [],       // the corrections that the family has been told of
 }
 
-// The response period is fixed here, by the calendar as it is on the day of the mailing.
+// The response period is fixed here, by the calendar as it is when the mailing date is given.
 pub fn Mailed.new(take letter: Letter, sent_on: Date, calendar: Calendar) -> Mailed {
   claim result == Mailed { letter: old letter, sent_on, extra_days: result.extra_days }
   claim result.runs_to_school_day(calendar)
@@ -73,6 +73,15 @@ pub fn Mailed.new(take letter: Letter, sent_on: Date, calendar: Calendar) -> Mai
   }
 
   Mailed { letter, sent_on, extra_days }
+}
+
+// The same mailing on another date. Giving the date that it has doesn't move its period.
+pub fn Mailed.redated(self, sent_on: Date, calendar: Calendar) -> Mailed {
+  claim result == Mailed { ..self, sent_on, extra_days: result.extra_days }
+  claim if sent_on == @sent_on { result == self } else { result.runs_to_school_day(calendar) }
+
+  if sent_on == @sent_on { return self }
+  Mailed { ..Mailed(@letter, sent_on, calendar), corrected: @corrected, told: @told }
 }
 
 // The period ends on the first school day that gives the family all the days that the letter

@@ -34,12 +34,18 @@ type Command =
   // record a call as reached or unanswered, or void the last
   | called(household: Text, outcome: Called)
   | print(letters: List<LetterId>)  // print these unsent letters, or all of them, a page each
-  | sent(letters: LetterIds)        // record that letters were mailed today
+  | sent(letters: LetterIds, Sent)  // record that letters were mailed today, or --on a date
   | told(letters: LetterIds)        // record that families were told of their letters' corrections
   | household(id: Text)             // show a household's stage, letters and calls
   | pupil(id: Text)                 // show the status of each of a pupil's half days
 
 type LetterIds = List<LetterId> where it.size > 0
+
+data Sent {
+  on: Date?,  // the day that they really went out, even if another is recorded
+}
+
+Sent is cli.Cli { on as "--on DATE" }
 
 table Called | outcome: Outcome? {
   reached    | :reached
@@ -101,6 +107,24 @@ fn sent(dir: Path, office: Office, ids: [LetterId]) -> Text {
   })
 }
 
+// Carries on past a letter that's refused, so as to name them all.
+fn sent_on(dir: Path, office: Office, ids: [LetterId], date: Date) -> Text {
+  folder.change_record(dir, office, (edit record) => {
+    var output = "", reasons = List<Text>()
+    for id in ids {
+      mailed = record.mark_sent_on(id, date, office) catch refusal {
+        reasons += refusal.reasons
+        continue
+      }
+
+      output += report.sent(id, mailed)
+    }
+
+    if not reasons.is_empty() { fail Refusal { reasons } }
+    output
+  })
+}
+
 fn told(dir: Path, office: Office, ids: [LetterId]) -> Text {
   folder.change_record(dir, office, (edit record) => {
     for id in ids { record.mark_told(id) }
@@ -115,7 +139,8 @@ fn run(options: Options) -> Text {
     :morning(files) => morning(dir, office, files)
     :called(household, word) => called(dir, office, household, word)
     :print(ids) => print(dir, office, ids)
-    :sent(ids) => sent(dir, office, ids)
+    :sent(ids, Sent { on: none }) => sent(dir, office, ids)
+    :sent(ids, Sent { on: some(date) }) => sent_on(dir, office, ids, date)
     :told(ids) => told(dir, office, ids)
     :household(id) =>
       report.letters_and_calls(folder.read_record(dir, office), office, office.roster.household(id))

@@ -443,6 +443,191 @@ test "a canceled or unknown letter can't be sent" with scenarios {
   })
 }
 
+// The registers of a class of two, who both have this mark all day.
+fn write_registers(days: [Int], mark: Str) {
+  var rows: Text = register_headings
+  for day in days {
+    for row in ["am,1A,101", "am,1A,102", "pm,1A,101", "pm,1A,102"] {
+      rows += "{sep(day)},{row},{mark}\n"
+    }
+  }
+
+  write_file("registers.csv", rows)
+}
+
+test "a mailing can be recorded late, and its date put right" with scenarios {
+  in_school(() => {
+    write_file("school.json", example_school_json.replace(`"half_days": 10`, `"half_days": 6`))
+    write_file(
+      "pupils.csv",
+      "pupil,name,household,class,from,to\n101,Ana Diaz,H1,1A,,\n102,Cy Okafor,H2,1A,,",
+    )
+    trip = "2024-09-03,2024-09-05,,unexcused,family trip"
+    write_file("notes.csv", note_headings + "101,{trip}\n102,{trip}")
+    reminders = """
+      Letters to mail:
+        H1-1  Attendance reminder  Rosa Diaz   Ana Diaz: 6 half days
+        H2-1  Attendance reminder  Sam Okafor  Cy Okafor: 6 half days
+
+      """
+    write_registers([3, 4, 5], "absent")
+    expect output(5, "morning registers.csv notes.csv").ends_with(reminders)
+    write_registers([6, 9], "present")
+    expect output(9, "morning registers.csv").ends_with(reminders)
+
+    expect output(9, "sent --on 2024-09-05 H1-1 H2-1") == """
+      H1-1: mailed on 2024-09-05, response due by 2024-09-16
+      H2-1: mailed on 2024-09-05, response due by 2024-09-16
+
+      """
+    expect output(11, "sent --on 2024-09-10 H2-1")
+      == "H2-1: mailed on 2024-09-10, response due by 2024-09-20\n"
+    expect_refused(
+      11,
+      "sent --on 2024-09-12 H2-1",
+      "letter H2-1 can't be dated 2024-09-12: that's after today",
+    )
+    expect_refused(11, "sent --on 2024-09-09 H1-1 H2-7", "there's no letter H2-7")
+
+    write_registers([10, 11, 12, 13, 16, 17], "present")
+    expect output(17, "morning registers.csv")
+      .ends_with("to mail:\n  H1-2  Attendance warning  Rosa Diaz  Ana Diaz: 6 half days\n")
+    expect output(17, "household H2") == """
+      Letters to Sam Okafor (H2), who is at stage 1:
+        H2-1  Attendance reminder  Cy Okafor: 6 half days  mailed on 2024-09-10, response due by 2024-09-20
+
+      Calls: none
+
+      """
+  })
+}
+
+// Ana has missed enough for a warning, and the reminder, H1-1, is still to be mailed.
+fn miss_two_days() {
+  marks = ["am", "pm"].map(session => "2024-09-03,{session},1A,ana,absent")
+  write_file("more.csv", register_headings + marks.join("\n"))
+  _ = output(3, "morning 1A.csv more.csv")
+}
+
+test "any date up to today will do, and the run is today's update, which drafts nothing"
+    with scenarios {
+  in_school(() => {
+    miss_two_days()
+    if each(false, true) { _ = output(4, "sent H1-1") }
+
+    // Today, a Saturday, a day whose period is over, and one before the school year.
+    (day, last_day) = each((10, 17), (7, 10), (3, 6), (-20, 2))
+    mailing = "mailed on {sep(day)}, response due by {sep(last_day)}\n"
+    expect output(10, "sent --on {sep(day)} H1-1 H1-1") == "H1-1: {mailing}".repeat(2)
+    expect output(10, "household H1").ends_with("{mailing}\nCalls: none\n")
+    expect_refused(
+      9,
+      "morning",
+      "today can't be 2024-09-09, since the record was updated on 2024-09-10",
+    )
+    expect output(10, "morning").contains("H1-2  Warning") == (last_day < 10)
+  })
+}
+
+test "a new date goes by today's calendar and the letter's own promise, and the same one moves nothing"
+    with scenarios {
+  in_school(() => {
+    before_the_holiday()
+    _ = output(december_20, "sent H1-1")
+    write_file(
+      "school.json",
+      holiday_school_json
+        .replace("2025-01-03", "2025-01-10")
+        .replace(`"response_days": 10`, `"response_days": 40`),
+    )
+    expect output(january_6, "sent --on 2024-12-20 H1-1").ends_with("due by 2025-01-06\n")
+    expect output(january_6, "sent --on 2024-12-21 H1-1").ends_with("due by 2025-01-13\n")
+    expect output(january_6, "sent --on 2025-01-06 H1-1").ends_with("due by 2025-01-16\n")
+  })
+}
+
+test "a new date leaves all the rest of the record alone, corrections and calls included"
+    with scenarios {
+  in_school(() => {
+    _ = output(2, "morning 1A.csv")
+    _ = output(2, "called H1 reached")
+    mail_and_excuse()
+    _ = output(3, each("morning", "told H1-1"))
+
+    saved = read_file("record.json") else panic("the record was saved")
+    _ = output(3, "sent --on 2024-09-03 H1-1")
+    expect read_file("record.json")
+      == saved.replace(`"sent_on":"2024-09-02"`, `"sent_on":"2024-09-03"`)
+  })
+}
+
+test "no date can put a letter within an earlier one's response period" with scenarios {
+  in_school(() => {
+    miss_two_days()
+    _ = output(3, "sent H1-1")
+    _ = output(9, "morning")
+    if each(false, true) { _ = output(9, "sent H1-2") }
+    expect_refused(
+      30,
+      "sent --on 2024-09-06 H1-2",
+      "letter H1-2 can't be dated 2024-09-06: that's before the end of an earlier letter's response period",
+    )
+    _ = output(30, "sent --on 2024-09-07 H1-2")
+    _ = output(30, "sent --on 2024-09-09 H1-2")
+
+    // From the 4th, the period runs over the weekend to the 9th.
+    date = sep(each(4, 9, 30))
+    expect_refused(
+      30,
+      "sent --on {date} H1-1",
+      "letter H1-1 can't be dated {date}: a later letter was mailed before its response period would end",
+    )
+    _ = output(30, "sent --on 2024-09-10 H1-2")
+    _ = output(30, "sent --on 2024-09-04 H1-1")
+  })
+}
+
+test "a letter that's found in the tray holds back the sterner one that was drafted"
+    with scenarios {
+  in_school(() => {
+    miss_two_days()
+    _ = output(3, "sent H1-1")
+    write_file("more.csv", register_headings + "2024-09-02,pm,1A,cy,absent")
+    expect output(9, "morning more.csv").contains("H1-2  Warning")
+
+    _ = output(9, "sent --on 2024-09-07 H1-1")
+    for arguments in ["print", "print H1-2", "sent H1-2"] {
+      expect_refused(9, arguments, "letter H1-2 has to wait for an earlier one's response period")
+    }
+
+    expect output(9, "print H2-1").contains("Reminder (H2-1)")
+    printed = output(10, "morning")
+    expect printed.contains("not to be mailed:\n  H1-2  Warning")
+    expect printed.ends_with("to mail:\n  H2-1  Reminder  Sam Okafor  Cy Okafor: 2 half days\n")
+    expect output(10, "print") == output(10, "print H2-1")
+    expect output(11, "morning").contains("H1-3  Warning")
+  })
+}
+
+test "--on needs a date and a letter, and names each letter that it refuses" with scenarios {
+  in_school(() => {
+    _ = output(2, "morning 1A.csv")
+    for rest in ["2024-02-30 H1-1", "Thursday H1-1", "H1-1", "2024-09-02"] {
+      expect run_command(on(2, "sent --on {rest}")).exit_code == 2
+    }
+
+    _ = output(3, "morning note.csv")
+    expect_refused(
+      3,
+      "sent --on 2024-09-02 H1-1 H9-1",
+      """
+        letter H1-1 was canceled on 2024-09-03. If it has gone out, tell the family to disregard it
+        absences: there's no letter H9-1
+        """,
+    )
+  })
+}
+
 test "a printed letter gives the dates, the school's words and the time to respond" with scenarios {
   in_school(() => {
     write_file("more.csv", register_headings + "2024-09-03,pm,1A,ana,absent")
@@ -1064,6 +1249,7 @@ table Concurrent | arguments: Str {
   register       | "morning 3B.csv"
   note           | "morning note.csv"
   sent           | "sent H1-1"
+  sent_on        | "sent --on 2024-09-01 H1-1"
   told           | "told H1-1"
   call           | "called H2 reached"
   void           | "called H2 void"
@@ -1089,6 +1275,7 @@ test "after a crash or a power cut, the record is the old one or the new one" wi
     arguments = each(
       "morning 3B.csv note.csv",
       "sent H1-1",
+      "sent --on 2024-09-02 H1-1",
       "told H1-1",
       "called H1 reached",
       "called H1 void",

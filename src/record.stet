@@ -3,7 +3,7 @@ import json { Json }
 import time { Date }
 import ./attendance { Attendance }
 import ./call { Call, CallLog, Outcome }
-import ./family { Family }
+import ./family { BadDate, Family }
 import ./letter { Absence, Letter, LetterId, Mailed, tally }
 import ./office { Office }
 import ./refusal { Refusal }
@@ -467,6 +467,30 @@ pub fn Record.mark_sent(edit self, id: LetterId, office: Office) -> Mailed {
   }
 
   family.mailed.first_where(mailed => mailed.letter == letter) else panic("it's been mailed")
+}
+
+// Records the day that a letter really went out, whether or not it's been recorded as mailed.
+pub fn Record.mark_sent_on(edit self, id: LetterId, date: Date, office: Office) -> Mailed {
+  letter = @letter(id)
+  if date > office.today { fail bad_date(id, date, "that's after today") }
+
+  edit family = @families[id.household]
+  if family.draft == letter {
+    family.mail_draft(date, office.school.calendar) catch e {
+      match e {
+        :too_soon => fail bad_date(id, date, BadDate.too_soon.explanation)
+        :no_draft => panic("the letter is the family's draft")
+      }
+    }
+  }
+
+  at = family.mailed.find_where(mailed => mailed.letter == letter) else panic("it's been mailed")
+  family.redate(at, date, office.school.calendar) catch e { fail bad_date(id, date, e.explanation) }
+  family.mailed[at]
+}
+
+fn bad_date(id: LetterId, date: Date, why: Str) -> Refusal {
+  Refusal("letter {id} can't be dated {date}: {why}")
 }
 
 pub fn Record.mark_told(edit self, id: LetterId) {
