@@ -42,7 +42,9 @@ fn first_move(child: Child) -> Move {
   Move { day: 0, class: if child == :ben { "3B" } else { "1A" } }
 }
 
-pub fn is_in_year(day: Int) -> Bool { 2 <= day <= 111 }
+const last_day = 111
+
+pub fn is_in_year(day: Int) -> Bool { 2 <= day <= last_day }
 
 fn Facts.is_open(self, day: Int) -> Bool {
   is_in_year(day) and day % 7 >= 2 and not @closed.has(day)
@@ -52,11 +54,11 @@ pub fn Facts.school_days(self) -> List<Int> {
   List.filled_by(@today + 1, day => day).filter(day => @is_open(day))
 }
 
-// The date to respond by, for a letter that's mailed today.
-pub fn Facts.deadline(self, rule: Rule) -> Int {
-  counted = @today + rule.response_days
+// The date to respond by, for a letter that's mailed on this day.
+fn Facts.deadline(self, rule: Rule, mailed_on: Int) -> Int {
+  counted = mailed_on + rule.response_days
   var day = counted
-  while is_in_year(day) {
+  while day <= last_day {
     if @is_open(day) { return day }
     day += 1
   }
@@ -128,6 +130,7 @@ pub data Paper {
   stage: Int,
   rule: Rule,
   cited: List<Slot>,
+  mailed_on: Int? = none,
   respond_by: Int = 0,
   wrong: List<Slot> = [],
   told: List<Slot> = [],
@@ -171,6 +174,25 @@ pub fn Home.to_follow_up(self, facts: Facts) -> List<Slot> {
 
 pub fn Home.stage(self) -> Int {
   @mailed.filter(paper => paper.stands()).map(paper => paper.stage).max() else 0
+}
+
+// Says which day a letter went out. Returns false, and changes nothing, if that's refused.
+pub fn Home.mail(edit self, number: Int, day: Int, facts: Facts) -> Bool {
+  var home = copy self
+  if home.draft?.number == number and home.draft.take() is some(draft) { home.mailed.push(draft) }
+  edit paper = home.mailed.first_where(other => other.number == number) else return false
+  if paper.mailed_on != day { paper.respond_by = facts.deadline(paper.rule, day) }
+  paper.mailed_on = day
+
+  if day > facts.today { return false }
+  for i in 1..home.mailed.size {
+    if home.mailed[i].mailed_on is some(next) and next <= home.mailed[i - 1].respond_by {
+      return false
+    }
+  }
+
+  self = home
+  true
 }
 
 pub fn Home.review(edit self, facts: Facts) {

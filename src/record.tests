@@ -33,6 +33,7 @@ type Step =
   | call_home(Child, was_answered: Bool)
   | void_call(Child)
   | mail_all
+  | mail_on(Child, number: Few, DaysAgo)  // which no review follows until a later step
   | tell_all
   | edit_files(Edit)
 
@@ -219,6 +220,15 @@ fn Trial.void_call(edit self, child: Child) {
   }
 }
 
+fn Trial.mail_on(edit self, child: Child, number: Few, day: Int) {
+  for edit home in @homes {
+    if home.id != @facts.homes[child] { continue }
+    id = LetterId { household: home.id, number }
+    refusals = reasons(() => { _ = @record.mark_sent_on(id, sep(day), @office) })
+    expect refusals.is_empty() == home.mail(number, day, @facts)
+  }
+}
+
 fn Trial.move_clock(edit self, days: Int, now: Time) {
   @facts.today += days
   @facts.now = now
@@ -247,10 +257,11 @@ fn Trial.perform(edit self, step: Step) {
     :call_home(child, was_answered) => @call_home(child, was_answered)
     :void_call(child) => @void_call(child)
     :mail_all => for edit home in @homes {
-      paper = home.draft.take() else continue
-      home.mailed.push(Paper { ..paper, respond_by: @facts.deadline(paper.rule) })
-      _ = @record.mark_sent(id_of(home.id, paper), @office)
+      paper = home.draft else continue
+      refusals = reasons(() => { _ = @record.mark_sent(id_of(home.id, paper), @office) })
+      expect refusals.is_empty() == home.mail(paper.number, @facts.today, @facts)
     }
+    :mail_on(child, number, ago) => @mail_on(child, number, @facts.today - ago)
     :tell_all => for edit home in @homes {
       for edit paper in home.mailed {
         if not paper.needs_call() { continue }
@@ -295,6 +306,7 @@ fn Trial.compare_record(self) {
     if home.draft is some(paper) and family.draft is some(letter) { expect is_same(paper, letter) }
     for i, paper in home.mailed {
       expect is_same(paper, family.mailed[i].letter)
+      expect family.mailed[i].sent_on == paper.mailed_on.map(sep)
       expect family.mailed[i].respond_by() == sep(paper.respond_by)
       expect family.mailed[i].corrected == paper.wrong.map(absence_at)
       expect family.mailed[i].is_flagged() == paper.needs_call()
@@ -456,7 +468,7 @@ fn play(steps: [Step]) -> Record {
   for step in steps {
     before = copy trial
     trial.perform(step)
-    if step is not :edit_files(_) { trial.morning(before) }
+    if step is not :edit_files(_) | :mail_on(_, _, _) { trial.morning(before) }
     trial.record = json.decode_saved<Record>(json.encode(trial.record))
     trial.record.check_against(trial.office)
     trial.compare_record()
@@ -520,6 +532,39 @@ test "and when the office is often on the phone" (steps: List<PhoneStep>) {
   }
 
   _ = play(week)
+}
+
+// These steps keep to one family's few letters, so that their dates often run into each other.
+type MailStep =
+  | mail_on(number: LetterNumber, DaysAgo)
+  | mail_all
+  | wait(Days)
+  | excuse(DaysAgo)
+  | tell_all
+
+type LetterNumber = Int where 1 <= it <= 4
+
+test "and when mailing dates are often put right" (head: Head, steps: List<MailStep>) {
+  set_time_limit(120s)
+  var weeks = copy climb[..head]
+  for step in steps {
+    weeks.push(match step {
+      :mail_on(number, ago) => :mail_on(:ana, number, ago)
+      :mail_all => :mail_all
+      :wait(days) => :wait(days)
+      :excuse(ago) =>
+        :notes([NoteRow { child: :ana, ago, more: 2, session: none, decision: :excused }])
+      :tell_all => :tell_all
+    })
+  }
+
+  _ = play(weeks)
+}
+
+test "and whichever letter is given whichever date" {
+  set_time_limit(120s)
+  steps: List<Step> = [:mail_on(:ana, each(1, 2, 3), each(-1..13)), :wait(0)]
+  _ = play(climb[..each(1..8)] + steps)
 }
 
 // Generated steps seldom pile up on one child's day, which is what decides a call.
