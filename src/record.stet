@@ -471,6 +471,42 @@ pub fn Record.mark_sent(edit self, id: LetterId, office: Office) -> Mailed {
 
 // Records the day that a letter really went out, whether or not it's been recorded as mailed.
 pub fn Record.mark_sent_on(edit self, id: LetterId, date: Date, office: Office) -> Mailed {
+  spec was = (old self).family(id.household)
+  spec calendar = office.school.calendar
+
+  // A draft is mailed on that date, and a mailed letter moves to it, unless it's still to come or
+  // would cut a response period short. Any other id, such as a canceled letter's, is refused.
+  claim if was.draft is some(draft) and draft.number == id.number {
+    succeeds == (date <= office.today and was.has_had_time(date))
+      and if succeeds {
+        @family(id.household).draft is none
+          and @family(id.household).mailed == was.mailed + [Mailed(draft, date, calendar)]
+      }
+  } else if was.mailed.find_where(mailed => mailed.letter.number == id.number) is some(i) {
+    moved = was.mailed[i].redated(date, calendar)
+    succeeds == (date <= office.today and was.has_room_for(i, moved))
+      and if succeeds {
+        @family(id.household).draft == was.draft
+          and @family(id.household).mailed == was.mailed.with_item_at(i, moved)
+      }
+  } else {
+    fails
+  }
+
+  // What's shown is what's kept, and from that date the family has all the days that it promised.
+  claim if succeeds {
+    @family(id.household).mailed.has(result)
+      and result.letter.number == id.number
+      and result.sent_on == date
+      and every day: Date {
+        if @family(id.household).has_had_time(day) {
+          day.day_number() > date.day_number() + result.letter.notice.response_days
+        }
+      }
+  }
+
+  claim @changes_only(id.household, old self)
+
   letter = @letter(id)
   if date > office.today { fail bad_date(id, date, "that's after today") }
 
