@@ -54,7 +54,7 @@ pub fn Calendar.school_day_from(self, date: Date) -> Date? {
     if other >= date and @is_school_day(other) { result is some(found) and found <= other }
   }
 
-  date.through(@year.to).first_where(day => @is_school_day(day))
+  max(date, @year.from).through(@year.to).first_where(day => @is_school_day(day))
 }
 
 // Every half day of school from the start of the year to the end of `last`, in order.

@@ -41,6 +41,7 @@ letters=$(seq -f 'H%g-1' 0 10 590)
 expect_lines 60 'Attendance reminder' morning registers.csv
 expect_lines 120 'missed 60 half days' print
 expect_lines 60 'response due by 2025-06-23' sent $letters
+expect_lines 60 'response due by 2024-09-03' sent --on 0001-01-01 $letters
 expect_lines 60 'response due by 2025-06-22' sent --on 2025-06-12 $letters
 
 sed 's/"letters"/"explain_days": 5, &/' "$(dirname "$0")/../example/school.json" > school.json
