@@ -50,16 +50,39 @@ Mail the letter. The next day a note comes, which withdraws it, and you tell the
 | `called HOUSEHOLD OUTCOME` | Records a call today as `reached` or `unanswered`. `void` takes back the household's latest remaining call. |
 | `print [LETTER...]` | Prints these unsent letters, or all of them, with a page break between them. |
 | `sent LETTER...` | Records that they were mailed today, and shows the date that each family has to respond by. Do this as you mail them. |
+| `sent --on DATE LETTER...` | Records that they were mailed on that date, even if another was recorded. |
 | `told LETTER...` | Records that the family knows of a mailed letter's corrections, which clears its flag. |
 | `household ID` | Shows a household's stage, what became of each of its letters, and its calls, with their dates. |
 | `pupil ID` | Shows the status of each of a pupil's half days. |
 
 `--dir FOLDER` names the school's folder, if it isn't the current one. `--today DATE` is for catching
-up. It can't be in the future, or before the record's last update. With `sent`, it has to be the day
-that the letter really went out, since the response period runs from it.
+up. It can't be in the future, or before the record's last update.
 
 The exit code is 1 if something was refused, and then nothing is saved. It's 2 for a wrong command
 line or a file that can't be read or written, and 3 if the work was done but its output was lost.
+
+## Mailing dates
+
+A response period runs from the day that the letter went out. To record Thursday's mailing late, even
+after Monday's `morning`, give its date:
+
+    $absences sent --on 2024-09-05 H1-1 H2-1
+
+To put a date right, as when a recorded letter was still in the tray, give the true one:
+
+    $absences sent --on 2024-09-10 H2-1
+
+The date can be today or any earlier day. The date to respond by is worked out from it, by the days
+that the letter promised and the calendar as it is now. The letter keeps its corrections, and what
+the family has been told of them. Giving the date that it has already changes nothing about it.
+
+A date is refused if one of the household's letters would then have gone out before an earlier one's
+response period ended. `household` shows their dates. To move two of its letters later, begin with
+the newer, and to move them earlier, with the older.
+
+Run `morning` before you print or mail any more. An earlier date can make the next letter due. A
+later one can start the period running again after the next letter was drafted. Then `print` and
+`sent` refuse that draft, and `morning` cancels it. A new one follows the period, if it's still due.
 
 ## Calls
 
@@ -85,7 +108,7 @@ program keeps record.json beside them.
   Once a letter has been mailed to anyone, no other title can take its place in the list that year.
   Its words, threshold and period can still change.
   A response period that would end on a day with no school runs through the next school day, if the
-  year has one. `sent` fixes that date, and later changes to the calendar don't move it.
+  year has one. `sent` fixes that date, and it doesn't move unless the mailing date is changed.
   `explain_days` gives a note time to arrive, and **5 is recommended**. An unexplained half day
   *waits* until that many school days have come after it: with 2, Tuesday's stops waiting on Thursday.
   Meanwhile it isn't cited or counted toward a threshold. Nothing waits after the year's last day.
@@ -152,7 +175,8 @@ lists and letters that are about to be put into words. These hold for every inpu
   Every draft is for the next stage, cites only absences that count and aren't waiting, and names only
   the household's own enrolled children who are at its threshold. A half day waits just as long as
   `explain_days` says. The window holds the school's number of school days, or all of them so far.
-  A family's draft is canceled only if it no longer fits.
+  No family is left with a draft during a response period. Otherwise a draft is canceled only if it
+  no longer fits.
 - **Mailed letters.** After that review, a letter is flagged over each day that it cites and that no
   longer counts, unless the family has been told of that day, or of enough to withdraw the letter.
   It's flagged over no other day, and so never for waiting. It's withdrawn just when no child is at
@@ -161,6 +185,10 @@ lists and letters that are about to be put into words. These hold for every inpu
 - **Response periods.** A mailing's period ends on the first school day that gives the family all the
   days that the letter promised, or as counted if the year has no such day. It's over only once that
   date has passed, and no review moves it.
+- **Mailing dates.** A letter that's given a date has that date, and its response period runs from it.
+  If it had that date already, it's unchanged. Its corrections stay, and so do the attendance, the
+  calls, the household's other mailings and every other household's letters. It's refused just when
+  the letter is canceled or unknown, or the date is after today or would break the order below.
 - **Order.** No letter is recorded as mailed until one of the stage before it has been, and every
   earlier letter's response period has ended. A review drafts none sooner, or on the strength of a
   withdrawn letter, and forgets no mailing. A canceled letter's id never names a later draft.
@@ -186,6 +214,8 @@ Only tested:
 - The words of the report and the letters, and that they show all that was worked out.
 - The order of the follow-up list, its dates and tallies, and the count of unanswered calls.
 - Which reason a canceled draft is given, and that `called` does nothing but record or void the call.
+- That `sent --on` dates each letter that it's given, names each that's refused and then saves nothing,
+  and counts as today's update.
 - That a mailing in an older version's record keeps its date, and that such a record has no calls.
 - That `print` accepts the drafts that are up to date, and `told` a letter that's flagged.
 - That `print` refuses a draft whose stage, settings or window no longer call for it.
@@ -195,6 +225,6 @@ Only tested:
 
 The record, the morning's report and the choice of letters to print are also compared with a plain
 model, src/model.tests, over generated weeks of school. Those have files of several rows, bad rows,
-half-day notes, void marks and sign-ins, calls made and taken back, and changes to the roster, the
-closures, the window, the time to explain and the letters' thresholds and periods. A script runs a
-whole year of 1,200 pupils.
+half-day notes, void marks and sign-ins, calls made and taken back, mailing dates given and changed,
+and changes to the roster, the closures, the window, the time to explain and the letters' thresholds
+and periods. A script runs a whole year of 1,200 pupils.
