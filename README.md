@@ -152,7 +152,13 @@ as a note.
 ## What's proved and what's tested
 
 The proofs start from the settings, the roster and the record as they were read, and stop at the
-lists and letters that are about to be put into words. These hold for every input:
+lists and letters that are about to be put into words.
+
+They know of a mailing only as you recorded it. **A mailing date that's too early is accepted, even one
+before the absences, and can bring the sterner letter too soon.** A letter that's canceled before you
+record it counts as never mailed.
+
+These hold for every input:
 
 - **Statuses.** Each enrolled half day of school has exactly one status, and it's unmarked until
   there's a mark for it. The last note about a half day decides whether an absence is excused.
@@ -170,18 +176,18 @@ lists and letters that are about to be put into words. These hold for every inpu
 - **Calls.** A new call is about just the unexplained half days in the window of the household's
   enrolled children, and is refused just when there are none. `void` removes only the household's
   latest call. Neither changes anything else in the record, so no status or letter.
-- **Drafts.** The morning's report follows a review of every household. One that has a child at the
-  next letter's threshold, waiting half days aside, and no response period running, then has a draft.
-  Every draft is for the next stage, cites only absences that count and aren't waiting, and names only
-  the household's own enrolled children who are at its threshold. A half day waits just as long as
-  `explain_days` says. The window holds the school's number of school days, or all of them so far.
-  No family is left with a draft during a response period. Otherwise a draft is canceled only if it
-  no longer fits.
+- **The window and waiting.** The window holds the school's number of school days, or all of them so
+  far. A half day waits just as long as `explain_days` says, and meanwhile counts toward no threshold.
+- **Drafts.** `morning` reviews every household before it reports. A household then has a draft just
+  when a child is at the next letter's threshold and no response period is running. The draft is that
+  letter, as school.json has it now. It cites only absences that count and aren't waiting, and names
+  only the household's own enrolled children who are at its threshold. A draft is canceled only when
+  one of those things stops being true.
 - **Mailed letters.** After that review, a letter is flagged over each day that it cites and that no
   longer counts, unless the family has been told of that day, or of enough to withdraw the letter.
-  It's flagged over no other day, and so never for waiting. It's withdrawn just when no child is at
-  its threshold on the days that are left. Recording that a family was told clears no other letter's
-  flag.
+  It's flagged over no other day, and so never for waiting. It's withdrawn just when its recorded
+  corrections leave no child at its threshold. Keeping those corrections once the family has been told,
+  so that the letter stays withdrawn, is only tested. `told` clears no other letter's flag.
 - **Response periods.** A mailing's period ends on the first school day that gives the family all the
   days that the letter promised, or as counted if the year has no such day. It's over only once that
   date has passed, and no review moves it.
@@ -189,14 +195,15 @@ lists and letters that are about to be put into words. These hold for every inpu
   If it had that date already, it's unchanged. Its corrections stay, and so do the attendance, the
   calls, the household's other mailings and every other household's letters. It's refused just when
   the letter is canceled or unknown, or the date is after today or would break the order below.
-- **Order.** No letter is recorded as mailed until one of the stage before it has been, and every
-  earlier letter's response period has ended. A review drafts none sooner, or on the strength of a
-  withdrawn letter, and forgets no mailing. A canceled letter's id never names a later draft.
+- **Order.** A family's recorded mailings skip no stage, and each is dated after every earlier one's
+  response period. A sterner letter is drafted only if a letter of the stage before was mailed and isn't
+  withdrawn. A review forgets no mailing. A canceled letter's id never names a later draft.
 - **Printing.** No letter is printed over a day that's excused, waiting or doesn't otherwise count, or
   about another household's child, even if the school's files have changed since the review. That's
   because `print` reviews the letters again each time, and refuses any that's out of date.
 - **Saving.** Only one function writes files. It takes the lock before it reads the record, and saves
-  at most once. A record that's unreadable or damaged is never taken for a new one.
+  at most once. A record that's unreadable or damaged is never taken for a new one. But if
+  record.json is missing, a new record is started without warning.
 
 Checked on every run, since the files could have been edited:
 
