@@ -65,3 +65,65 @@ These follow the rules as they're written, but could hurt. The worst is first.
 6. **A missing record starts a new one without saying so,** even when record.json is a link to a file
    in the folder that has been moved. Every family is then at stage 0, and the only sign is the list of
    missing registers. Should `morning` say when it starts a new record?
+
+## 2027-01-08, second review
+
+One small bug, after a pupil is taken off the roster. Nothing panicked, was slow or lost saved data.
+The program hasn't changed since the review above, whose findings aren't repeated. Cases start as there.
+
+### What was tried
+- Taking pupils off the roster, retitling a drafted letter, settings that work against each other,
+  repeated options, and files of one run that disagree.
+- Spreadsheet leftovers: blank and repeated headings, a totals row, CR line ends, Windows-1252 and
+  mixed separators. Each was read rightly or refused. Letters with lists, Chinese and Persian.
+- A save that's too large to write, closed and full output, killed runs, and the record's permissions.
+- 100 random six-week terms through the built program (24,500 commands), with ids such as `01`, `x,y`
+  and `H1-1`. Statuses and today's list matched a separate model, `print` gave just the letters that
+  `morning` listed, and no refusal changed the record.
+- A year of 1,200 pupils as 9,216 files in one run, with a window of 190 days and a home of 30
+  children, and then with 2,112 calls added (a record of 90 MB): about 2 s a command at most.
+
+### Bug
+**1. A pupil who's named in a letter can be dropped from the roster, and then `household` stops
+working.** (Small: putting the row back mends it.) Say that Ana was entered by mistake. On
+2024-09-05, run `morning inbox/registers.csv`, which drafts H1-1. Merge her six rows again as `void`,
+which cancels it, and delete 101 from pupils.csv. On 09-06, run `morning`, `called H1 reached` and
+`household H1`.
+- **Right:** NOTES.md says that a roster without a pupil who's in the record is refused, and she's
+  still in H1-1. So all three should refuse it, with the usual advice to keep the row. Or else, if she
+  may go, `household` should still show the family's stage, letters and calls, as README.md says.
+- **Seen:** `morning` and `called` exit with 0. `household H1` exits with 1, and prints only
+  `pupil 101 isn't in pupils.csv`. So the deletion seems to have worked, until someone needs that
+  family's history, which has her brother's calls too.
+- If `sent H1-1` comes before the voids, `morning` fails with that message too, and gives no call list
+  for the school. But `told H1-1` is accepted, and then `morning` works and `household H1` still doesn't.
+
+### For the owner to decide
+These break no written rule, but could hurt. The worst is first.
+
+1. **Two files of one run can disagree about a child, and nothing says so** (NOTES.md: the last mark
+   wins). 1A.csv has 101 present on the morning of 2024-09-03, and 1A-corrected.csv has her absent.
+   Run `morning *.csv` that day, and the shell puts the correction first. It exits with 0, with nobody
+   unaccounted for and no corrections. The same two rows in one file are refused. Should they be
+   refused, or at least reported, across a run's files?
+2. **A second `--on` replaces the first, for all the letters.** Mark 101 and 102 absent on every school
+   day from 2024-09-03 to 09-09, and run `morning` on 09-09. On 09-16, run
+   `sent --on 2024-09-16 H1-1 --on 2024-09-09 H2-1`. It exits with 0, and records both as mailed on
+   09-09, as its output does say. H1's warning is drafted on 09-20, four days into the ten that it was
+   promised. Should a repeated `--on` be a wrong command line?
+3. **A note with a mistyped end date stops a child's calls and letters for months.** Excuse 101 from
+   2024-09-03 to 2025-03-09, and mark her absent on every school day to 12-20. That day's report
+   doesn't mention her. A wrong date is only refused if it's outside the school year. Should the report
+   list long notes, or the children who are away today with one?
+4. **A letter to the wrong family still counts as their first** (README.md warns of it). Put 101 in H2,
+   merge inbox/registers.csv on 2024-09-05, run `sent H2-1`, and move her back to H1. Mark 102 absent
+   from 09-09 to 09-17. H2's first letter about its own child is then the warning. Should there be a
+   way to withdraw a letter by hand?
+5. **A letter that can never be due is accepted in school.json.** Set `window_days` to 10, and
+   `explain_days` to the recommended 5. At most 10 unexplained half days then count, so a child who is
+   away from 2024-09-03 to 12-20 with no word stays at stage 2, short of the final notice's 20.
+   Should such settings be refused?
+6. **A sign-in outranks a register that was taken after it.** On 2024-09-05, merge a sign-in for 101 at
+   12:05, and then inbox/registers.csv, which has her absent all day. Her afternoon is `late`, and she's
+   off today's list, though she may have gone missing over lunch. Registers have no times, so should
+   the report list today's children who are in school only by a sign-in?
