@@ -455,13 +455,13 @@ fn write_registers(days: [Int], mark: Str) {
   write_file("registers.csv", rows)
 }
 
+const class_of_two_csv =
+  "pupil,name,household,class,from,to\n101,Ana Diaz,H1,1A,,\n102,Cy Okafor,H2,1A,,"
+
 test "a mailing can be recorded late, and its date put right" with scenarios {
   in_school(() => {
     write_file("school.json", example_school_json.replace(`"half_days": 10`, `"half_days": 6`))
-    write_file(
-      "pupils.csv",
-      "pupil,name,household,class,from,to\n101,Ana Diaz,H1,1A,,\n102,Cy Okafor,H2,1A,,",
-    )
+    write_file("pupils.csv", class_of_two_csv)
     trip = "2024-09-03,2024-09-05,,unexcused,family trip"
     write_file("notes.csv", note_headings + "101,{trip}\n102,{trip}")
     reminders = """
@@ -499,6 +499,53 @@ test "a mailing can be recorded late, and its date put right" with scenarios {
       Calls: none
 
       """
+  })
+}
+
+// In the example school, both children miss the first week. H1-1 and H2-1 are drafted on the 9th.
+fn miss_first_week() {
+  write_file("school.json", example_school_json)
+  write_file("pupils.csv", class_of_two_csv)
+  write_registers([3, 4, 5, 6, 9], "absent")
+  _ = output(9, "morning registers.csv")
+}
+
+test "a mistyped month can't bring the warning on the day of the reminder" with scenarios {
+  in_school(() => {
+    miss_first_week()
+    if each(false, true) { _ = output(9, "sent H1-1") }
+
+    date = each("2024-08-09", "2024-09-08")
+    expect_refused(
+      9,
+      "sent --on {date} H2-1 H1-1",
+      """
+        letter H2-1 can't be dated {date}: it cites an absence on 2024-09-09
+        absences: letter H1-1 can't be dated {date}: it cites an absence on 2024-09-09
+        """,
+    )
+    expect output(10, "sent --on 2024-09-09 H1-1")
+      == "H1-1: mailed on 2024-09-09, response due by 2024-09-19\n"
+    expect not output(10, "morning").contains("Attendance warning")
+  })
+}
+
+test "a record with a letter dated before its absences opens, and can be put right" with scenarios {
+  in_school(() => {
+    miss_first_week()
+    _ = output(9, "sent H1-1")
+    saved = read_file("record.json") else panic("the record was saved")
+    write_file("record.json", saved.replace(`"sent_on":"2024-09-09"`, `"sent_on":"2024-08-09"`))
+
+    expect output(9, "household H1").contains("mailed on 2024-08-09")
+    expect output(9, "morning").contains("H1-2  Attendance warning")
+    expect_refused(
+      9,
+      "sent --on 2024-08-09 H1-1",
+      "letter H1-1 can't be dated 2024-08-09: it cites an absence on 2024-09-09",
+    )
+    _ = output(9, "sent --on 2024-09-09 H1-1")
+    expect output(9, "morning").contains("not to be mailed:\n  H1-2  Attendance warning")
   })
 }
 
