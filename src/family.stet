@@ -50,6 +50,17 @@ pub type Family {
   // allow(slow-guard): a household gets only a few letters in a year.
   claim every lapsed in @canceled { lapsed.letter.number <= @mailed.size + @canceled.size }
 
+  // No letter is given a mailing date before a day that it cites. This is about each change and not
+  // each value, since a saved record with such a date has to open to be put right.
+  claim every method {
+    every i, mailed in @mailed {
+      mailed.letter.could_go_out_on(mailed.sent_on)
+        or ((old @mailed).get(i) is some(was)
+          and was.letter == mailed.letter
+          and was.sent_on == mailed.sent_on)
+    }
+  }
+
 pub Family is Json
 
 pub fn Family.new() -> Family { Family {} }

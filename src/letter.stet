@@ -32,6 +32,12 @@ pub LetterId is FromText {
 
 pub fn Letter.id(self, household: Str) -> LetterId { LetterId { household, number: @number } }
 
+// A letter can't have been mailed before an absence that it tells of, even one that's since been
+// corrected.
+pub spec fn Letter.could_go_out_on(self, date: Date) -> Bool {
+  every absence in @cited { absence.half_day.date <= date }
+}
+
 // Whether one of the children is still at the letter's threshold, once these are struck out.
 pub spec fn Letter.stands_without(self, struck: [Absence]) -> Bool {
   any absence in @cited {

@@ -184,7 +184,7 @@ pub fn Home.mail(edit self, number: Int, day: Int, facts: Facts) -> Bool {
   if paper.mailed_on != day { paper.respond_by = facts.deadline(paper.rule, day) }
   paper.mailed_on = day
 
-  if day > facts.today { return false }
+  if day > facts.today or paper.cited.any(slot => slot.1 > day) { return false }
   for i in 1..home.mailed.size {
     if home.mailed[i].mailed_on is some(next) and next <= home.mailed[i - 1].respond_by {
       return false

@@ -567,6 +567,23 @@ test "and whichever letter is given whichever date" {
   _ = play(climb[..each(1..8)] + steps)
 }
 
+// A letter cites its children in the roster's order, so its last day may be anywhere in the list.
+test "even if it's about two children, or its last day has been excused" {
+  (first, second) = each((Child.ana, Child.ben), (Child.ben, Child.ana))
+  excuse = NoteRow { child: second, ago: 0, more: 0, session: none, decision: :excused }
+  _ = play([
+    :edit_files(:set_letter(1, 1, 3)),
+    :wait(4),
+    :registers([
+      MarkRow { child: first, ago: 2, session: :am, mark: :marked(:absent) },
+      MarkRow { child: second, ago: 0, session: :am, mark: :marked(:absent) },
+    ]),
+    each(Step.wait(0), Step.mail_all),
+    each(Step.wait(0), Step.notes([excuse])),
+    :mail_on(:ana, 1, each(0..4)),
+  ])
+}
+
 // Generated steps seldom pile up on one child's day, which is what decides a call.
 test "so does the call list, whatever comes in about a child today" {
   marks: List<Entry> = [:blank, :marked(:present), :marked(:late), :marked(:absent)]
