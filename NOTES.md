@@ -5,8 +5,6 @@
   that would put one of a household's letters before the end of an earlier one's response period,
   since rules 4 and 8 outrank it. As everywhere else, a withdrawn letter's period counts, even if the
   letter after it is no sterner. So if that did happen, the true date can't be recorded.
-- Should `sent --on` refuse a date before the absences that the letter cites? No earliest date was
-  asked for, so it's taken on trust. A mistyped month or year can end the response period at once.
 
 ## Rules that must always hold
 1. A register that wasn't handed in is reported as missing, and makes nobody present or absent.
@@ -28,6 +26,7 @@
 11. Recording or taking back a call never changes a status or a letter.
 12. A letter's response period runs from the mailing date that's shown for it.
 13. Giving a mailing date changes no status, no call and no other household's letters.
+14. No letter is given a mailing date before a day that it cites.
 
 ## Other rules
 - A register is missing if nobody in the class has a mark. Otherwise the children that it leaves out
@@ -83,7 +82,9 @@
 - That date is fixed when `sent` records the mailing, and no later change to the calendar moves it.
   A mailing that was recorded before periods ran on to a school day keeps the date that it was given.
   Only `sent --on` with a different mailing date works it out again.
-- `sent` takes `--today` and `--on` on trust. `--on` can't be after `--today`, if that's given.
+- `--on` can't be after `--today`, if that's given.
+- A saved mailing date that's before a day that its letter cites stays in force until it's put right,
+  but `sent --on` won't take it again.
 - `sent --on` can change a withdrawn letter's date too. It names every letter that it refuses.
 - No letter is drafted during any response period, even a withdrawn letter's. A period includes its
   last day, and keeps the length that the letter promised if the settings change.

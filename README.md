@@ -72,13 +72,14 @@ To put a date right, as when a recorded letter was still in the tray, give the t
 
     $absences sent --on 2024-09-10 H2-1
 
-The date can be today or any earlier day. The date to respond by is worked out from it, by the days
-that the letter promised and the calendar as it is now. The letter keeps its corrections, and what
-the family has been told of them. Giving the date that it has already changes nothing about it.
+The date can be any day from the last that the letter cites, corrected or not, up to today. The date
+to respond by is worked out from it, by the days that the letter promised and the calendar as it is
+now. The letter keeps its corrections, and what the family has been told of them. Giving the date
+that it has already changes nothing about it.
 
-A date is refused if one of the household's letters would then have gone out before an earlier one's
-response period ended. `household` shows their dates. To move two of its letters later, begin with
-the newer, and to move them earlier, with the older.
+A date is refused, even if it's true, if one of the household's letters would then have gone out
+before an earlier one's response period ended. `household` shows their dates. To move two of its
+letters later, begin with the newer, and to move them earlier, with the older.
 
 Run `morning` before you print or mail any more. An earlier date can make the next letter due. A
 later one can start the period running again after the next letter was drafted. Then `print` and
@@ -154,9 +155,9 @@ as a note.
 The proofs start from the settings, the roster and the record as they were read, and stop at the
 lists and letters that are about to be put into words.
 
-They know of a mailing only as you recorded it. **A mailing date that's too early is accepted, even one
-before the absences, and can bring the sterner letter too soon.** A letter that's canceled before you
-record it counts as never mailed.
+They know of a mailing only as you recorded it. **A mailing date that's too early can still bring the
+sterner letter too soon,** if it isn't before the last day that the letter cites, or is in the record
+already. A letter that's canceled before you record it counts as never mailed.
 
 These hold for every input:
 
@@ -191,10 +192,11 @@ These hold for every input:
 - **Response periods.** A mailing's period ends on the first school day that gives the family all the
   days that the letter promised, or as counted if the year has no such day. It's over only once that
   date has passed, and no review moves it.
-- **Mailing dates.** A letter that's given a date has that date, and its response period runs from it.
-  If it had that date already, it's unchanged. Its corrections stay, and so do the attendance, the
-  calls, the household's other mailings and every other household's letters. It's refused just when
-  the letter is canceled or unknown, or the date is after today or would break the order below.
+- **Mailing dates.** No letter is given a date before a day that it cites. A letter that's given a date
+  has that date, and its response period runs from it. If it had that date already, it's unchanged.
+  Its corrections stay, and so do the attendance, the calls, the household's other mailings and every
+  other household's letters. It's refused just when the letter is canceled or unknown, or the date is
+  before a day that it cites, is after today or would break the order below.
 - **Order.** A family's recorded mailings skip no stage, and each is dated after every earlier one's
   response period. A sterner letter is drafted only if a letter of the stage before was mailed and isn't
   withdrawn. A review forgets no mailing. A canceled letter's id never names a later draft.
@@ -223,7 +225,8 @@ Only tested:
 - Which reason a canceled draft is given, and that `called` does nothing but record or void the call.
 - That `sent --on` dates each letter that it's given, names each that's refused and then saves nothing,
   and counts as today's update.
-- That a mailing in an older version's record keeps its date, and that such a record has no calls.
+- That a mailing in an older version's record keeps its date, even one before a day that it cites,
+  and that such a record has no calls.
 - That `print` accepts the drafts that are up to date, and `told` a letter that's flagged.
 - That `print` refuses a draft whose stage, settings or window no longer call for it.
 - That a family gets each title once and in order, however the list of letters is changed.

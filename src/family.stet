@@ -279,6 +279,8 @@ fn Family.due(self, notices: [Notice], recent: [Absence], today: Date) -> Letter
 pub type NotMailed = no_draft | too_soon
 
 pub fn Family.mail_draft(edit self, sent_on: Date, calendar: Calendar) {
+  proved require if @draft is some(letter) { letter.could_go_out_on(sent_on) }
+
   claim succeeds
     == (old @draft is not none and (old @mailed).all(mailed => mailed.has_period_ended(sent_on)))
   claim if succeeds and old @draft is some(letter) {
@@ -298,6 +300,7 @@ pub table BadDate | explanation: Str {
 // Changes the day that `mailed[at]` went out.
 pub fn Family.redate(edit self, at: Size, sent_on: Date, calendar: Calendar) {
   require at < @mailed.size
+  proved require @mailed[at].letter.could_go_out_on(sent_on)
 
   spec wanted = (old @mailed)[at].redated(sent_on, calendar)
   claim succeeds == (old self).has_room_for(at, wanted)

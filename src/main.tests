@@ -556,14 +556,22 @@ fn miss_two_days() {
   _ = output(3, "morning 1A.csv more.csv")
 }
 
-test "any date up to today will do, and the run is today's update, which drafts nothing"
+test "any date from the last absence to today will do, and is today's update, which drafts nothing"
     with scenarios {
   in_school(() => {
     miss_two_days()
     if each(false, true) { _ = output(4, "sent H1-1") }
 
-    // Today, a Saturday, a day whose period is over, and one before the school year.
-    (day, last_day) = each((10, 17), (7, 10), (3, 6), (-20, 2))
+    for day in [2, -20] {
+      expect_refused(
+        10,
+        "sent --on {sep(day)} H1-1",
+        "letter H1-1 can't be dated {sep(day)}: it cites an absence on 2024-09-03",
+      )
+    }
+
+    // Today, a Saturday, and the day of the last absence, whose period is over.
+    (day, last_day) = each((10, 17), (7, 10), (3, 6))
     mailing = "mailed on {sep(day)}, response due by {sep(last_day)}\n"
     expect output(10, "sent --on {sep(day)} H1-1 H1-1") == "H1-1: {mailing}".repeat(2)
     expect output(10, "household H1").ends_with("{mailing}\nCalls: none\n")
@@ -1296,7 +1304,8 @@ table Concurrent | arguments: Str {
   register       | "morning 3B.csv"
   note           | "morning note.csv"
   sent           | "sent H1-1"
-  sent_on        | "sent --on 2024-09-01 H1-1"
+  sent_earlier   | "sent --on 2024-09-02 H1-1"
+  sent_today     | "sent --on 2024-09-03 H1-1"
   told           | "told H1-1"
   call           | "called H2 reached"
   void           | "called H2 void"

@@ -436,10 +436,11 @@ spec fn Record.changes_only(self, household: Str, before: Record) -> Bool {
 pub fn Record.mark_sent(edit self, id: LetterId, office: Office) -> Mailed {
   spec was = (old self).family(id.household)
 
-  // The draft with this id is recorded as mailed today, once the family has had its time. Any other
-  // id, such as a canceled letter's, changes nothing.
+  // The draft with this id is recorded as mailed today, once its absences have come and the family
+  // has had its time. Any other id, such as a canceled letter's, changes nothing.
   claim if was.draft is some(draft)
       and draft.number == id.number
+      and draft.could_go_out_on(office.today)
       and was.has_had_time(office.today) {
     succeeds
       and @family(id.household).draft is none
@@ -458,6 +459,7 @@ pub fn Record.mark_sent(edit self, id: LetterId, office: Office) -> Mailed {
   letter = @letter(id)
   edit family = @families[id.household]
   if family.draft == letter {
+    check_not_before_absences(id, letter, office.today)
     family.mail_draft(office.today, office.school.calendar) catch e {
       match e {
         :too_soon => fail too_soon(id)
@@ -474,17 +476,21 @@ pub fn Record.mark_sent_on(edit self, id: LetterId, date: Date, office: Office) 
   spec was = (old self).family(id.household)
   spec calendar = office.school.calendar
 
-  // A draft is mailed on that date, and a mailed letter moves to it, unless it's still to come or
-  // would cut a response period short. Any other id, such as a canceled letter's, is refused.
+  // A draft is mailed on that date, and a mailed letter moves to it, unless it's still to come, is
+  // before a day that the letter cites or would cut a response period short. Any other id, such as
+  // a canceled letter's, is refused.
   claim if was.draft is some(draft) and draft.number == id.number {
-    succeeds == (date <= office.today and was.has_had_time(date))
+    succeeds == (date <= office.today and draft.could_go_out_on(date) and was.has_had_time(date))
       and if succeeds {
         @family(id.household).draft is none
           and @family(id.household).mailed == was.mailed + [Mailed(draft, date, calendar)]
       }
   } else if was.mailed.find_where(mailed => mailed.letter.number == id.number) is some(i) {
     moved = was.mailed[i].redated(date, calendar)
-    succeeds == (date <= office.today and was.has_room_for(i, moved))
+    succeeds
+        == (date <= office.today
+          and moved.letter.could_go_out_on(date)
+          and was.has_room_for(i, moved))
       and if succeeds {
         @family(id.household).draft == was.draft
           and @family(id.household).mailed == was.mailed.with_item_at(i, moved)
@@ -509,6 +515,7 @@ pub fn Record.mark_sent_on(edit self, id: LetterId, date: Date, office: Office) 
 
   letter = @letter(id)
   if date > office.today { fail bad_date(id, date, "that's after today") }
+  check_not_before_absences(id, letter, date)
 
   edit family = @families[id.household]
   if family.draft == letter {
@@ -523,6 +530,15 @@ pub fn Record.mark_sent_on(edit self, id: LetterId, date: Date, office: Office) 
   at = family.mailed.find_where(mailed => mailed.letter == letter) else panic("it's been mailed")
   family.redate(at, date, office.school.calendar) catch e { fail bad_date(id, date, e.explanation) }
   family.mailed[at]
+}
+
+fn check_not_before_absences(id: LetterId, letter: Letter, date: Date) {
+  claim succeeds == letter.could_go_out_on(date)
+
+  if letter.cited.max_by(absence => absence.half_day.date) is some(last)
+      and date < last.half_day.date {
+    fail bad_date(id, date, "it cites an absence on {last.half_day.date}")
+  }
 }
 
 fn bad_date(id: LetterId, date: Date, why: Str) -> Refusal {

@@ -28,21 +28,29 @@ write("notes.csv", "pupil,from,to,session,decision,reason",
       (f"{p},{days[0]},{days[-1]},,excused,ill" for p in pupils[::10]))
 PYTHON
 
-# Runs a command, and checks how many lines of its output have the text.
-expect_lines() {
-  expected=$1 text=$2
-  shift 2
-  "$PROGRAM" --today 2025-06-13 "$@" > out
-  found=$(grep -cF -- "$text" out || true)
+today=2025-06-13
+
+# Runs a command, and checks its exit code and how many lines of one of its streams have the text.
+expect() {
+  expected_code=$1 stream=$2 expected=$3 text=$4
+  shift 4
+  code=0
+  "$PROGRAM" --today $today "$@" > out 2> err || code=$?
+  [ "$code" = "$expected_code" ] || { echo "$1: exit code $code: $(head -3 err)"; exit 1; }
+  found=$(grep -cF -- "$text" "$stream" || true)
   [ "$found" = "$expected" ] || { echo "$1: $found lines have '$text', not $expected"; exit 1; }
 }
+
+expect_lines() { expect 0 out "$@"; }
+expect_refused() { expect 1 err "$@"; }
 
 letters=$(seq -f 'H%g-1' 0 10 590)
 expect_lines 60 'Attendance reminder' morning registers.csv
 expect_lines 120 'missed 60 half days' print
 expect_lines 60 'response due by 2025-06-23' sent $letters
-expect_lines 60 'response due by 2024-09-03' sent --on 0001-01-01 $letters
-expect_lines 60 'response due by 2025-06-22' sent --on 2025-06-12 $letters
+expect_refused 60 'it cites an absence on 2025-06-13' sent --on 0001-01-01 $letters
+expect_refused 60 'it cites an absence on 2025-06-13' sent --on 2025-06-12 $letters
+expect_lines 60 'response due by 2025-06-23' sent --on 2025-06-13 $letters
 
 sed 's/"letters"/"explain_days": 5, &/' "$(dirname "$0")/../example/school.json" > school.json
 expect_lines 1 'H0: reached on 2025-06-13' called H0 reached
@@ -50,6 +58,8 @@ expect_lines 59 '58 half days since 2025-05-05' morning
 expect_lines 1 'reached  Child 0: 60 half days, Child 600: 60 half days' household H0
 expect_lines 1 'took back the call' called H0 void
 
+today=2025-06-16
+expect_lines 60 'response due by 2025-06-24' sent --on 2025-06-14 $letters
 expect_lines 60 'withdrawn' morning notes.csv
 expect_lines 60 'has been told' told $letters
 expect_lines 1 'at stage 0' household H0
