@@ -841,6 +841,23 @@ test "a run's files are merged in the order that they're named" with scenarios {
   })
 }
 
+test "a correction that sorts before its register can't leave a child off the call list"
+    with scenarios {
+  in_school(() => {
+    write_file("1A-corrected.csv", register_headings + "2024-09-02,am,1A,ana,absent")
+    write_file("1A.csv", register_headings + "2024-09-02,am,1A,ana,{each("present", "void")}")
+    (first, second) = each(("1A-corrected.csv", "1A.csv"), ("1A.csv", "1A-corrected.csv"))
+    expect_refused(
+      2,
+      "morning {first} 3B.csv late.csv {second}",
+      "{second}: line 2: pupil ana has two different marks for 2024-09-02 am, here and in {first}",
+    )
+
+    expect not output(2, "morning 1A.csv").contains("555-0101")
+    expect output(2, "morning 1A-corrected.csv").contains("555-0101  Ana Diaz (ana)\n")
+  })
+}
+
 test "one bad row keeps every file of the run out of the record" with scenarios {
   in_school(() => {
     write_file("bad.csv", sign_in_headings + "2024-09-02,cy,09:20\n2024-09-02,zed,09:20")
