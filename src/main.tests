@@ -858,6 +858,74 @@ test "a correction that sorts before its register can't leave a child off the ca
   })
 }
 
+table Entry | cell: Str | status: Str? {
+  blank     | ""        | none
+  present   | "present" | "present"
+  late      | "late"    | "late"
+  absent    | "absent"  | "unexplained"
+  void      | "void"    | "unmarked"
+}
+
+// A half day of the first Monday, and its status once 1A.csv has been merged.
+table Slot | pupil: Str | session: Str | was: Str {
+  ana_am   | "ana"      | "am"         | "unexplained"
+  ana_pm   | "ana"      | "pm"         | "unexplained"
+  cy_pm    | "cy"       | "pm"         | "unmarked"
+}
+
+type FileName = a | b | c
+
+data Written { file: FileName, slot: Slot, entry: Entry }
+
+fn Written.contradicts(self, other: Written) -> Bool {
+  @slot == other.slot and @entry != other.entry and @entry != :blank and other.entry != :blank
+}
+
+test "in any order, a run's registers are refused if they disagree, and otherwise all count" (
+  written: List<Written>,
+) with scenarios {
+  // Nearly every longer list has rows that disagree.
+  rows = written.first_items(5)
+  in_school(() => {
+    for file in FileName.all {
+      lines = rows
+        .filter(row => row.file == file)
+        .map(row => "2024-09-02,{row.slot.session},1A,{row.slot.pupil},{row.entry.cell}\n")
+      write_file("{file.name}.csv", register_headings + lines.join(""))
+    }
+
+    _ = output(2, "morning 1A.csv")
+    saved = read_file("record.json") else panic("the record was saved")
+    for order in ["a b c", "a c b", "b a c", "b c a", "c a b", "c b a a"] {
+      write_file("record.json", saved)
+      files = order.words().map(name => "{name}.csv").join(" ")
+      result = run_command(on(2, "morning {files}"))
+      if rows.any(row => rows.any(other => row.contradicts(other))) {
+        expect result.exit_code == 1 and read_file("record.json") == saved
+        expect rows.any(
+          row => rows.any(
+            other => row.contradicts(other)
+              and [
+                "pupil {row.slot.pupil}",
+                "2024-09-02 {row.slot.session}",
+                "{row.file.name}.csv",
+                "{other.file.name}.csv",
+              ].all(part => result.stderr.contains(part))
+          )
+        )
+        continue
+      }
+
+      expect result.exit_code == 0
+      for slot in Slot.all {
+        given = rows.first_where(row => row.slot == slot and row.entry != :blank)
+        status = given?.entry.status else slot.was
+        expect output(2, "pupil {slot.pupil}").contains("2024-09-02 {slot.session}  {status}\n")
+      }
+    }
+  })
+}
+
 test "one bad row keeps every file of the run out of the record" with scenarios {
   in_school(() => {
     write_file("bad.csv", sign_in_headings + "2024-09-02,cy,09:20\n2024-09-02,zed,09:20")
