@@ -27,6 +27,7 @@
 12. A letter's response period runs from the mailing date that's shown for it.
 13. Giving a mailing date changes no status, no call and no other household's letters.
 14. No letter is given a mailing date before a day that it cites.
+15. The order of one run's files never decides a child's mark.
 
 ## Other rules
 - A register is missing if nobody in the class has a mark. Otherwise the children that it leaves out
@@ -51,10 +52,12 @@
 - A note may be for days to come, but has to lie in the school year and cover an enrolled school day.
   Registers and sign-ins have to be for an enrolled school day that has come. Today's afternoon
   marks are refused until `morning_ends`, and a sign-in until the computer's clock reaches its time.
-- The mark or note that was merged last wins, even if it's from an old file handed in again. But one
-  file that gives a child two different marks for a half day is refused.
-- A `void` mark is checked as any other is, and counts as one of those two. Its half day is then
-  reported as if the mark had never come. Where there's no mark, it changes nothing.
+- The latest run's mark wins, as does the note that was merged last, even if it's from an old file
+  handed in again.
+- A refused run lists every bad row of the first file that has any, and stops there. A mark that
+  disagrees with an earlier file's is such a row.
+- A `void` mark is checked as any other is. Its half day is then reported as if the mark had never
+  come. Where there's no mark, it changes nothing.
 - A void note takes back every earlier note for its half days.
 - Thresholds apply to each child, and siblings' absences aren't added together. But the stage is the
   household's, so a second letter can be about a different child than the first.

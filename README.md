@@ -46,7 +46,7 @@ Mail the letter. The next day a note comes, which withdraws it, and you tell the
 
 | Command | What it does |
 |-|-|
-| `morning [FILE...]` | Merges the files in order, reviews the letters and prints the report. Run it as often as files come in. |
+| `morning [FILE...]` | Merges the files, reviews the letters and prints the report. Run it as often as files come in. |
 | `called HOUSEHOLD OUTCOME` | Records a call today as `reached` or `unanswered`. `void` takes back the household's latest remaining call. |
 | `print [LETTER...]` | Prints these unsent letters, or all of them, with a page break between them. |
 | `sent LETTER...` | Records that they were mailed today, and shows the date that each family has to respond by. Do this as you mail them. |
@@ -141,6 +141,10 @@ To correct a mark or a note, hand in a new one. If a register was entered under 
 in those rows again as `void`, and that day's is missing once more. Enter what a parent says by phone
 as a note.
 
+A run is refused if it has two different marks for a child's half day, in one file or in two. `void`
+counts as a mark, and a blank doesn't. So hand in a correction without the register that it corrects,
+or in a later run. Notes and sign-ins are merged in the order that their files are named.
+
 | Status | Meaning | Call home | Counts toward letters |
 |-|-|-|-|
 | unmarked | No register has a mark for it | | |
@@ -219,6 +223,7 @@ Only tested:
 
 - Reading the CSV files and the settings, which rows are refused, and that each row is recorded.
   That includes ditto marks, sign-ins before 06:00 and reading `void`.
+- That the order of a run's files never decides a mark.
 - Working out today's date and the half of the day, and passing each command its arguments.
 - The words of the report and the letters, and that they show all that was worked out.
 - The order of the follow-up list, its dates and tallies, and the count of unanswered calls.

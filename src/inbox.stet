@@ -15,24 +15,37 @@ RegisterRow is csv.Csv
 SignInRow is csv.Csv
 NoteRow is csv.Csv
 
-// What one register says of each pupil's half day: a mark, or none for `void`.
-type Given = Map<(Text, HalfDay), Mark?>
+pub data File { name: Text, text: Text }
 
-// A file's headings say which of the three kinds it is. If it's refused, its good rows may have
-// been merged, so the caller mustn't save the attendance.
-pub fn merge(edit attendance: Attendance, office: Office, name: Str, text: Str) {
+// A mark, or none for `void`, and the name of the first file that gave it.
+data Entry { mark: Mark?, file: Str }
+
+// What a run's registers say of each pupil's half day.
+type Given = Map<(Text, HalfDay), Entry>
+
+// Merges all of a run's files. Sign-ins and notes go in order, but the registers have to agree. If
+// a file is refused, some rows may have been merged, so the caller mustn't save the attendance.
+pub fn merge(edit attendance: Attendance, office: Office, files: [File]) {
+  var given = Given()
+  for file in files {
+    read_file(edit attendance, edit given, office, file.name, file.text)
+  }
+
+  for (pupil, half_day), entry in given {
+    match entry.mark {
+      some(mark) => attendance.set_mark(pupil, half_day, mark)
+      none => attendance.void_mark(pupil, half_day)
+    }
+  }
+}
+
+// A file's headings say which of the three kinds it is.
+fn read_file(edit attendance: Attendance, edit given: Given, office: Office, name: Str, text: Str) {
+  from name
+
   file = Sheet(name, text)
   match ["mark", "time", "decision"].filter(heading => file.has_column(heading)) {
-    ["mark"] => {
-      var given = Given()
-      file.each_row<RegisterRow>(row => collect_mark(edit given, office, row))
-      for (pupil, half_day), entry in given {
-        match entry {
-          some(mark) => attendance.set_mark(pupil, half_day, mark)
-          none => attendance.void_mark(pupil, half_day)
-        }
-      }
-    }
+    ["mark"] => file.each_row<RegisterRow>(row => collect_mark(edit given, office, name, row))
     ["time"] => file.each_row<SignInRow>(row => merge_sign_in(edit attendance, office, row))
     ["decision"] =>
       file.each_row<NoteRow>(row => attendance.add_note(row.pupil, note_from(office, row)))
@@ -45,7 +58,9 @@ pub fn merge(edit attendance: Attendance, office: Office, name: Str, text: Str) 
   }
 }
 
-fn collect_mark(edit given: Given, office: Office, row: RegisterRow) {
+fn collect_mark(edit given: Given, office: Office, file: Str, row: RegisterRow) {
+  from file
+
   // A line of the form that the teacher hasn't filled in says nothing.
   if row.mark.is_empty() { return }
 
@@ -60,9 +75,11 @@ fn collect_mark(edit given: Given, office: Office, row: RegisterRow) {
     fail Refusal("{half_day} is in the future")
   }
 
-  // This is most likely a mistyped id, and guessing could hide a missing child.
-  if given.get_or_insert((row.pupil, half_day), mark) != mark {
-    fail Refusal("pupil {row.pupil} has two different marks for {half_day}")
+  // This may be a mistyped id, or a correction. Guessing could hide a missing child.
+  first = given.get_or_insert((row.pupil, half_day), Entry { mark, file })
+  if first.mark != mark {
+    places = if first.file == file { "" } else { ", here and in {first.file}" }
+    fail Refusal("pupil {row.pupil} has two different marks for {half_day}{places}")
   }
 }
 

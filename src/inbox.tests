@@ -2,9 +2,13 @@ import ./samples {
   am, days, note_headings, office_on, pm, reasons, register_headings, sign_in_headings,
 }
 
+// Each file is a run of its own.
 fn merged(files: [Text]) -> Attendance {
   var attendance = Attendance()
-  for text in files { merge(edit attendance, office_on(10), "in.csv", text) }
+  for text in files {
+    merge(edit attendance, office_on(10), [File { name: "in.csv", text }])
+  }
+
   attendance
 }
 

@@ -68,13 +68,10 @@ fn working_time(chosen: Date?) -> LocalTime {
 }
 
 fn morning(dir: Path, office: Office, files: [cli.File]) -> Text {
-  texts = files.map(file => io.read_text(file.path()))
+  incoming = files.map(file => inbox.File { name: file.text(), text: io.read_text(file.path()) })
   folder.change_record(dir, office, (edit record) => {
     before = copy record.attendance
-    for i, file in files {
-      inbox.merge(edit record.attendance, office, file.text(), texts[i])
-    }
-
+    inbox.merge(edit record.attendance, office, incoming)
     record.review_letters(office)
     report.morning(record, office, before)
   })

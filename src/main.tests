@@ -833,11 +833,15 @@ test "the date and the end of the morning are the school's own" with scenarios {
   })
 }
 
-test "a run's files are merged in the order that they're named" with scenarios {
+test "a run's notes and sign-ins are merged in the order that they're named" with scenarios {
   in_school(() => {
-    write_file("again.csv", register_headings + "2024-09-02,am,3B,ben,present")
-    expect not output(2, "morning 3B.csv again.csv").contains("555-0101")
-    expect output(2, "morning again.csv 3B.csv").contains("555-0101")
+    (file, void, phone) = each(
+      ("note.csv", note_headings + "ana,2024-09-02,,,void,", "555-0101"),
+      ("late.csv", sign_in_headings + "2024-09-02,cy,void", "555-0102"),
+    )
+    write_file("void.csv", void)
+    expect not output(2, "morning void.csv {file} 1A.csv").contains(phone)
+    expect output(2, "morning {file} void.csv").contains(phone)
   })
 }
 

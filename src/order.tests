@@ -12,12 +12,8 @@ test "however the list is changed, a family gets its letters in order and once e
 ) {
   var office = office_on(2), record = Record(sep(2)), received = List<Text>()
   office.school.window_days = 999
-  inbox.merge(
-    edit record.attendance,
-    office,
-    "in",
-    register_headings + "2024-09-02,am,1A,ana,absent",
-  )
+  text = register_headings + "2024-09-02,am,1A,ana,absent"
+  inbox.merge(edit record.attendance, office, [inbox.File { name: "in", text }])
 
   for i, list in lists {
     var titles = List<Text>()

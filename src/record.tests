@@ -126,11 +126,12 @@ type Line = (Text, Bool)
 fn Trial.hand_in(edit self, headings: Str, lines: [Line]) {
   var unsaved = copy @record.attendance
   all = headings + lines.map(line => line.0).join("\n")
-  expect reasons(() => inbox.merge(edit unsaved, @office, "in", all)).size
-    == lines.count(line => not line.1)
+  expect reasons(() => inbox.merge(edit unsaved, @office, [
+    inbox.File { name: "in", text: all },
+  ])).size == lines.count(line => not line.1)
 
   good = headings + lines.filter(line => line.1).map(line => line.0).join("\n")
-  inbox.merge(edit @record.attendance, @office, "in", good)
+  inbox.merge(edit @record.attendance, @office, [inbox.File { name: "in", text: good }])
 }
 
 fn Trial.was_due(self, child: Child, day: Int) -> Bool {

@@ -66,4 +66,6 @@ expect_lines 1 'at stage 0' household H0
 expect_lines 384 'excused  ill' pupil 0
 
 sed -E 's/(present|absent)$/void/' registers.csv > voids.csv
+head -1201 voids.csv > first_morning.csv
+expect_refused 1200 'here and in registers.csv' morning registers.csv first_morning.csv
 expect_lines $((384 * 48)) 'not handed in' morning voids.csv
