@@ -683,6 +683,26 @@ test "--on needs a date and a letter, and names each letter that it refuses" wit
   })
 }
 
+test "an option that's given twice is a wrong command line, even with the same value"
+    with scenarios {
+  in_school(() => {
+    miss_first_week()
+    saved = read_file("record.json")
+    (option, arguments) = each(
+      ("--on", "sent --on 2024-09-16 H1-1 --on 2024-09-09 H2-1"),
+      ("--on", "sent --on=2024-09-16 --on 2024-09-16 H1-1"),
+      ("--today", "--today 2024-09-17 sent H1-1"),
+      ("--today", "morning --today=2024-09-16"),
+      ("--dir", "--dir . --dir . called H1 reached"),
+      ("--dir", "--dir . household H1 --dir ."),
+    )
+    result = run_command(on(16, arguments))
+    expect result.exit_code == 2 and result.stdout == ""
+    expect result.stderr.contains("{option} was given twice")
+    expect read_file("record.json") == saved
+  })
+}
+
 test "a printed letter gives the dates, the school's words and the time to respond" with scenarios {
   in_school(() => {
     write_file("more.csv", register_headings + "2024-09-03,pm,1A,ana,absent")
