@@ -56,7 +56,8 @@ Mail the letter. The next day a note comes, which withdraws it, and you tell the
 | `pupil ID` | Shows the status of each of a pupil's half days. |
 
 `--dir FOLDER` names the school's folder, if it isn't the current one. `--today DATE` is for catching
-up. It can't be in the future, or before the record's last update.
+up. It can't be in the future, or before the record's last update. Giving an option twice is a wrong
+command line, so run `sent --on` once for each date.
 
 The exit code is 1 if something was refused, and then nothing is saved. It's 2 for a wrong command
 line or a file that can't be read or written, and 3 if the work was done but its output was lost.

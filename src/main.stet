@@ -151,7 +151,7 @@ fn complain(exit_code: u8, reasons: [Text]) -> u8 {
 }
 
 fn main() -> u8 {
-  options = cli.read<Options>("absences") catch e { return cli.report(e) }
+  options = cli.read<Options>("absences", reject_repeats: true) catch e { return cli.report(e) }
   output = run(options) catch e {
     return match e {
       Refusal(refusal) => complain(1, refusal.reasons)
