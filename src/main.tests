@@ -765,6 +765,48 @@ test "a home with no phone, a hyphen in its id and control characters in its nam
   })
 }
 
+test "a name of two lines, a tab and pasted direction marks don't garble a letter or the report"
+    with scenarios {
+  in_school(() => {
+    rows: List<Text> = [
+      "household,name,phone,address",
+      "H1,\"Rosa Diaz\r\nJo Diaz\",\"555-0101\n555-0199\",\"12\tElm Street\u{200e}\nSpringfield\"",
+      "H2,Sam\u{200f} Okafor,\u{202a}555-0102\u{202c},\"3 Oak Avenue, Springfield\"",
+    ]
+    write_file("households.csv", rows.join("\r\n"))
+    miss_first_week()
+    printed = output(9, "morning")
+    expect printed.contains("""
+      Unaccounted for today, by household to call:
+        Rosa Diaz Jo Diaz (H1)  555-0101 555-0199  Ana Diaz (101)
+        Sam Okafor (H2)         555-0102           Cy Okafor (102)
+      """)
+    expect printed.ends_with("""
+      Letters to mail:
+        H1-1  Attendance reminder  Rosa Diaz Jo Diaz  Ana Diaz: 10 half days
+        H2-1  Attendance reminder  Sam Okafor         Cy Okafor: 10 half days
+
+      """)
+    expect output(9, "print H1-1").starts_with("""
+      Maple Street Elementary School
+      Monday, September 9, 2024
+
+      Rosa Diaz Jo Diaz
+      12 Elm Street
+      Springfield
+
+      Attendance reminder (H1-1)
+
+      Dear Rosa Diaz Jo Diaz,
+
+      """)
+
+    write_file("note.csv", note_headings + "101,2024-09-03,,,excused,\"fever\nand cough\"")
+    _ = output(9, "morning note.csv")
+    expect output(9, "pupil 101").contains("2024-09-03 am  excused      fever and cough\n")
+  })
+}
+
 test "each household's letter has its own page, and only letters still to mail print"
     with scenarios {
   in_school(() => {
