@@ -1,4 +1,5 @@
 // These tests run the real main on a simulated machine.
+import json
 import server/scenarios {
   CommandResult, check_all_or_nothing, check_concurrent, read_file, run_command, write_file,
 }
@@ -805,6 +806,79 @@ test "a name of two lines, a tab and pasted direction marks don't garble a lette
     _ = output(9, "morning note.csv")
     expect output(9, "pupil 101").contains("2024-09-03 am  excused      fever and cough\n")
   })
+}
+
+// What may be in a cell or a setting, and the plain text that it has to print as: in most places,
+// and in an address or a letter's words.
+table Piece      | typed: Str                                 | in_a_line: Str                     | in_lines: Str {
+  word           | "é中"                                      | "é中"                              | "é中"
+  space          | " "                                        | " "                                | " "
+  tab            | "\t"                                       | " "                                | " "
+  lf             | "\n"                                       | " "                                | "\n"
+  cr_lf          | "\r\n"                                     | " "                                | "\n"
+  cr             | "\rx"                                      | " x"                               | "\nx"
+  marks          | "\u{61c}\u{200e}\u{200f}"                  | ""                                 | ""
+  embeddings     | "\u{202a}\u{202b}\u{202c}\u{202d}\u{202e}" | ""                                 | ""
+  isolates       | "\u{2066}\u{2067}\u{2068}\u{2069}"         | ""                                 | ""
+  escape         | "\u{1b}"                                   | "\u{fffd}"                         | "\u{fffd}"
+  other_controls | "\u{b}\u{c}\u{7f}\u{85}"                   | "\u{fffd}\u{fffd}\u{fffd}\u{fffd}" | "\u{fffd}\u{fffd}\u{fffd}\u{fffd}"
+}
+
+// All that the commands print for a new school, which has `lines` in its addresses and its letters'
+// words, and `line` in every other text, ids included.
+fn all_output(line: Str, lines: Str) -> List<Text> {
+  (id, words) = ("a{line}z", "a{lines}z")
+  scenarios.remove_file("record.json")
+  write_file(
+    "school.json",
+    school_json
+      .replace(`"Maple Elementary"`, json.encode(id))
+      .replace(`"555-0100"`, json.encode(id))
+      .replace(`"Reminder"`, json.encode(id))
+      .replace(`"Please send a note."`, json.encode("{words} ".repeat(20))),
+  )
+
+  cell = "\"{id}\""
+  write_file("households.csv", "{households_csv}\n{cell},{cell},{cell},\"{words}\"")
+  write_file("pupils.csv", "{pupils_csv}\n{cell},{cell},{cell},{cell},,")
+  write_file(
+    "more.csv",
+    register_headings + "2024-09-02,am,{cell},{cell},absent\n2024-09-02,pm,{cell},{cell},absent",
+  )
+  write_file("note.csv", note_headings + "{cell},2024-09-02,,,excused,{cell}")
+  [
+    "morning 1A.csv more.csv",
+    "called '{id}' reached",
+    "print",
+    "sent '{id}-1'",
+    "sent --on 2024-09-03 '{id}-1'",
+    "morning note.csv",
+    "told '{id}-1'",
+    "household '{id}'",
+    "pupil '{id}'",
+    "called '{id}' void",
+  ].map(arguments => output(3, arguments))
+}
+
+fn expect_printed_plainly(pieces: [Piece]) {
+  typed = pieces.map(piece => piece.typed).join("")
+  line = pieces.map(piece => piece.in_a_line).join("")
+  lines = pieces.map(piece => piece.in_lines).join("")
+  printed = all_output(typed, typed)
+  expect printed == all_output(line, lines)
+  expect printed.all(text => text.contains("a{line}z"))
+  expect printed.any(text => text.contains("\na{line}z\na{lines}z\n\n"))
+}
+
+test "whatever any cell or setting holds, every command prints it as its plain text" (
+  pieces: List<Piece>,
+) with scenarios {
+  set_time_limit(120s)
+  in_school(() => expect_printed_plainly(pieces))
+}
+
+test "so it is for each kind of character by itself" with scenarios {
+  in_school(() => expect_printed_plainly([each(Piece.all)]))
 }
 
 test "each household's letter has its own page, and only letters still to mail print"
