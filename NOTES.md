@@ -97,3 +97,9 @@
 - A roster without a pupil or household that's in the record is refused, and so is a school year
   that leaves out a saved register. A call keeps its household and its children in the record until
   it's taken back.
+- A line break in a cell or a setting is LF, CR LF or CR. A form feed, a vertical tab, U+0085, U+2028
+  and U+2029 show as `�`. In a letter's wrapped paragraphs, a run of spaces and tabs is one space.
+- The direction marks are U+061C, U+200E, U+200F, U+202A to U+202E and U+2066 to U+2069. They're left
+  out only in printing, so they still count when ids, classes or titles are compared.
+- An error message writes line breaks, direction marks and control characters as escapes, such as
+  `\x0a`, so that it shows why an id that looks right doesn't match.

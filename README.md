@@ -155,6 +155,12 @@ or in a later run. Notes and sign-ins are merged in the order that their files a
 | unexcused | Absent, with a note that it doesn't | | yes |
 | unexplained | Absent, with no word from home | yes | once it has stopped waiting |
 
+## How your text is printed
+
+In letters and in every command's output, an address and a letter's words keep their line breaks. Any
+other line break in a cell or a setting prints as one space, and so does each tab. The invisible
+direction marks that come with pasted text are left out. Other control characters show as `�`.
+
 ## What's proved and what's tested
 
 The proofs start from the settings, the roster and the record as they were read, and stop at the
@@ -226,7 +232,8 @@ Only tested:
   That includes ditto marks, sign-ins before 06:00 and reading `void`.
 - That the order of a run's files never decides a mark.
 - Working out today's date and the half of the day, and passing each command its arguments.
-- The words of the report and the letters, and that they show all that was worked out.
+- The words of the report and the letters, and that they show all that was worked out. That includes
+  how line breaks, tabs, direction marks and control characters are printed.
 - The order of the follow-up list, its dates and tallies, and the count of unanswered calls.
 - Which reason a canceled draft is given, and that `called` does nothing but record or void the call.
 - That `sent --on` dates each letter that it's given, names each that's refused and then saves nothing,

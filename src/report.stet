@@ -1,5 +1,4 @@
 // What the secretary reads on the screen.
-import printf
 import unicode
 import ./attendance { Attendance, Status }
 import ./calendar { HalfDay }
@@ -8,6 +7,7 @@ import ./family { Family }
 import ./follow_up
 import ./letter { Absence, Letter, LetterId, Mailed }
 import ./office { Office }
+import ./printable
 import ./record { Record }
 import ./roll_call
 import ./roster { Household, Pupil }
@@ -168,15 +168,15 @@ fn letter_row(office: Office, household: Str, letter: Letter, detail: Str) -> Li
   ["{letter.id(household)}", letter.notice.title, office.roster.household(household).name, detail]
 }
 
-pub fn sent(id: LetterId, mailed: Mailed) -> Text { "{id}: {mailing(mailed)}\n" }
-pub fn told(id: LetterId) -> Text { "{id}: the family has been told of the corrections\n" }
+pub fn sent(id: LetterId, mailed: Mailed) -> Text { line("{id}: {mailing(mailed)}") }
+pub fn told(id: LetterId) -> Text { line("{id}: the family has been told of the corrections") }
 
 pub fn called(household: Str, outcome: Outcome, office: Office) -> Text {
-  "{household}: {outcome.name} on {office.today}\n"
+  line("{household}: {outcome.name} on {office.today}")
 }
 
 pub fn took_back(household: Str, call: Call) -> Text {
-  "{household}: took back the call of {call.made_on}\n"
+  line("{household}: took back the call of {call.made_on}")
 }
 
 fn mailing(mailed: Mailed) -> Text {
@@ -240,9 +240,14 @@ pub fn history(record: Record, office: Office, pupil: Pupil) -> Text {
   section(pupil.label(), rows) + "\nHalf days: {totals.join(", ")}\n"
 }
 
-// This also makes other people's text safe to show in a terminal.
-fn section(title: Str, rows: Rows) -> Text {
-  heading = printf.replace_control_chars(title)
-  if rows.is_empty() { return "{heading}: none\n" }
-  "{heading}:\n" + unicode.format_table(rows, []).lines().map(line => "  {line}\n").join("")
+// Other people's text is only shown by way of `line` and `section`, which make it fit to print.
+fn line(text: Str) -> Text { "{printable.line(text)}\n" }
+
+fn section(title: Str, take rows: Rows) -> Text {
+  if rows.is_empty() { return line("{title}: none") }
+  for edit row in rows {
+    for edit cell in row { cell = printable.line(cell) }
+  }
+
+  line("{title}:") + unicode.format_table(rows, []).lines().map(row => "  {row}\n").join("")
 }

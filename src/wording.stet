@@ -1,11 +1,11 @@
 // A letter as the family reads it.
-import printf
 import time { Date }
 import unicode
 import zone
 import unicode/wrapping
 import ./letter { Absence, Letter }
 import ./office { Office }
+import ./printable
 import ./roster { Household }
 
 const page_columns = 72.0
@@ -13,7 +13,7 @@ const page_columns = 72.0
 pub fn page(letter: Letter, household: Household, office: Office) -> Text {
   school = office.school
   var lines: List<Text> = [school.name, long_date(office.today), "", household.name]
-  for line in household.address.lines() { lines.push(line) }
+  for line in printable.lines(household.address).lines() { lines.push(line) }
   lines += [
     "",
     "{letter.notice.title} ({letter.id(household.id)})",
@@ -23,7 +23,7 @@ pub fn page(letter: Letter, household: Household, office: Office) -> Text {
   ]
 
   for id, absences in letter.cited.group_by(absence => absence.pupil) {
-    name = office.roster.pupil(id).name
+    name = printable.line(office.roster.pupil(id).name)
     missed = absences.size.with_noun("half day", "half days")
     lines += wrapped(
       "Our records show that {name} missed {missed} of school without an accepted excuse:"
@@ -35,14 +35,14 @@ pub fn page(letter: Letter, household: Household, office: Office) -> Text {
   // least what this promises.
   period = letter.notice.response_days.with_noun("day", "days")
   lines += wrapped("""
-    {letter.notice.text}
+    {printable.lines(letter.notice.text)}
 
-    Please respond within {period}. You can call the office at {school.phone}.
+    Please respond within {period}. You can call the office at {printable.line(school.phone)}.
 
     Sincerely,
-    {school.name}
+    {printable.line(school.name)}
     """)
-  lines.map(line => "{printf.replace_control_chars(line)}\n").join("")
+  lines.map(line => "{printable.line(line)}\n").join("")
 }
 
 fn date_lines(absences: [Absence]) -> List<Text> {
@@ -54,7 +54,7 @@ fn date_lines(absences: [Absence]) -> List<Text> {
 
 fn long_date(date: Date) -> Text { zone.format("%A, %B %-d, %Y", date.start_of_day()) }
 
-// Keeps the text's own line breaks.
+// Keeps the text's own line breaks, so what goes into it has to be made printable first.
 fn wrapped(text: Str) -> List<Text> {
   text.lines().flat_map(line => {
     if line.is_blank() { return [""] }
