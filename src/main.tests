@@ -1153,6 +1153,38 @@ test "a pupil with only a sign-in or a note can't be dropped from the roster eit
   })
 }
 
+test "nor can one who is only named in a letter, even a canceled or withdrawn one" with scenarios {
+  in_school(() => {
+    miss_first_week()
+    is_mailed = each(false, true)
+    if is_mailed { _ = output(9, "sent H1-1") }
+    write_registers([3, 4, 5, 6, 9], "void")
+    _ = output(9, "morning registers.csv")
+    if is_mailed and each(false, true) { _ = output(9, "told H1-1") }
+
+    write_file("pupils.csv", class_of_two_csv.replace("101,Ana Diaz,H1,1A,,\n", ""))
+    for arguments in [
+      "morning",
+      "called H1 reached",
+      "print",
+      "sent H1-1",
+      "sent --on 2024-09-10 H1-1",
+      "told H1-1",
+      "household H1",
+      "pupil 102",
+    ] {
+      expect_refused(
+        10,
+        arguments,
+        `pupil 101 is in the record but not in pupils.csv. Keep the row, and give it a "to" date`,
+      )
+    }
+
+    write_file("pupils.csv", class_of_two_csv.replace("H1,1A,,", "H1,1A,,2024-09-01"))
+    expect output(10, "household H1").contains("Ana Diaz: 10 half days")
+  })
+}
+
 test "a call is about what's unexplained when it's made, and `void` takes back the latest"
     with scenarios {
   in_school(() => {
