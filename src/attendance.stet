@@ -134,6 +134,10 @@ pub fn Attendance.status(self, calendar: Calendar, pupil: Pupil, half_day: HalfD
   )
 }
 
+pub spec fn Attendance.names(self, pupil: Str) -> Bool {
+  @marks.has(pupil) or @sign_ins.has(pupil) or @notes.has(pupil)
+}
+
 // The ids of all the pupils that there's anything about.
 pub fn Attendance.pupils(self) -> Set<Text> {
   Set.of(@marks.keys() + @sign_ins.keys() + @notes.keys())

@@ -1,7 +1,7 @@
 // The calls that the office has made to each household.
 import json { Json }
 import time { Date }
-import ./letter { Absence }
+import ./letter { Absence, is_named }
 
 pub type Outcome = reached | unanswered
 
@@ -36,6 +36,12 @@ pub fn CallLog.progress(self, household: Str, absences: [Absence]) -> Progress {
 }
 
 pub fn CallLog.households(self) -> List<Text> { @by_household.keys() }
+
+pub spec fn CallLog.names(self, pupil: Str) -> Bool {
+  any _, calls in @by_household {
+    any call in calls { is_named(pupil, call.about) }
+  }
+}
 
 // The ids of all the pupils that a call is about.
 pub fn CallLog.pupils(self) -> Set<Text> {

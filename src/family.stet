@@ -2,7 +2,7 @@
 import json { Json }
 import time { Date }
 import ./calendar { Calendar }
-import ./letter { Absence, Letter, Mailed, reaching, tally }
+import ./letter { Absence, Letter, Mailed, is_named, reaching, tally }
 import ./school { Notice }
 
 pub table Lapse    | explanation: Str {
@@ -66,6 +66,16 @@ pub Family is Json
 pub fn Family.new() -> Family { Family {} }
 
 pub fn Family.has_letters(self) -> Bool { @draft is not none or @mailed.size + @canceled.size > 0 }
+
+pub spec fn Family.names(self, pupil: Str) -> Bool {
+  (@draft is some(draft) and is_named(pupil, draft.cited))
+    or (any lapsed in @canceled { is_named(pupil, lapsed.letter.cited) })
+    or any mailed in @mailed {
+      is_named(pupil, mailed.letter.cited)
+        or is_named(pupil, mailed.corrected)
+        or is_named(pupil, mailed.told)
+    }
+}
 
 // The stage of the sternest letter that was mailed and isn't withdrawn, or 0.
 pub fn Family.stage(self) -> Size {

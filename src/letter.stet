@@ -6,6 +6,10 @@ import ./school { Count, Notice }
 // A half day that counts toward a letter.
 pub data Absence { pupil: Text, half_day: HalfDay }
 
+pub spec fn is_named(pupil: Str, absences: [Absence]) -> Bool {
+  any absence in absences { absence.pupil == pupil }
+}
+
 // A letter doesn't change once it's drafted, so its number always means the same piece of paper.
 pub data Letter {
   number: Count,   // among the household's letters

@@ -20,9 +20,20 @@ pub Record is Json { is_saved = true }
 
 pub fn Record.new(today: Date) -> Record { Record { updated_on: today, attendance: Attendance() } }
 
-// Time doesn't run backward, and no family is missed by a review of the roster's households.
+// Time doesn't run backward, no family is missed by a review of the roster's households, and the
+// roster has every child that the record names.
 pub spec fn Record.fits(self, office: Office) -> Bool {
-  @updated_on <= office.today and every id, _ in @families { office.roster.households.has(id) }
+  @updated_on <= office.today
+    and (every id, _ in @families { office.roster.households.has(id) })
+    and every pupil: Text {
+      if @names(pupil) { office.roster.pupils.has(pupil) }
+    }
+}
+
+spec fn Record.names(self, pupil: Str) -> Bool {
+  @attendance.names(pupil)
+    or @calls.names(pupil)
+    or any _, family in @families { family.names(pupil) }
 }
 
 // Refuses a date, a roster or settings that would quietly leave part of the record out of account.

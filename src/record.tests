@@ -9,7 +9,8 @@ import ./report
 import ./roster { Roster }
 import ./school { School }
 import ./samples {
-  clock, households_csv, note_headings, reasons, register_headings, sep, sign_in_headings,
+  clock, households_csv, note_headings, office_on, pupils_csv, reasons, register_headings, sep,
+  sign_in_headings,
 }
 
 type DaysAgo = Int where -1 <= it <= 12
@@ -621,6 +622,26 @@ test "and whichever of today's marks is taken back" {
     })),
     :registers([MarkRow { child: :ana, ago: 0, session: each(Session.all), mark: :void }]),
   ])
+}
+
+// This looks for her id in the saved text, so it covers whatever part of the record has it.
+test "a child can be deleted from the roster just when the record doesn't name her" (
+  head: Head,
+  steps: List<Step>,
+) {
+  set_time_limit(120s)
+  var record = play(climb[..head] + steps.first_items(6))
+  for attendance in [record.attendance, Attendance()] {
+    record.attendance = attendance
+    for child in Child.all {
+      rows = pupils_csv.lines().filter(row => not row.starts_with("{child.name},"))
+      var office = office_on(200)
+      office.roster = Roster.parse(households_csv, rows.join("\n"))
+      office.school.letters = []
+      is_saved = json.encode(record).contains("\"{child.name}\"")
+      expect reasons(() => record.check_against(office)).is_empty() == not is_saved
+    }
+  }
 }
 
 // The model's ids and reasons are all plain words.
