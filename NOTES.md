@@ -28,6 +28,7 @@
 13. Giving a mailing date changes no status, no call and no other household's letters.
 14. No letter is given a mailing date before a day that it cites.
 15. The order of one run's files never decides a child's mark.
+16. A roster that's accepted has every child that the record names.
 
 ## Other rules
 - A register is missing if nobody in the class has a mark. Otherwise the children that it leaves out

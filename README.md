@@ -117,7 +117,9 @@ program keeps record.json beside them.
   It has to be less than `window_days`, and is 0 if it's left out, as it is in the example.
 - **households.csv** has the columns `household,name,phone,address`.
 - **pupils.csv** has `pupil,name,household,class,from,to`. Leave the dates blank for the whole year.
-  A pupil who changes class has a row for each. Keep the rows of those who leave.
+  A pupil who changes class has a row for each. Keep the rows of those who leave. Every command
+  refuses a roster without a child who's in the record, as anyone is who has been named in a letter,
+  even a canceled or withdrawn one.
 
 **Moving a child to another household doesn't flag the letters already mailed, or lower the first
 household's stage.** That's so even if you're correcting a mistake, so if a letter went to the wrong
@@ -214,6 +216,8 @@ These hold for every input:
 - **Printing.** No letter is printed over a day that's excused, waiting or doesn't otherwise count, or
   about another household's child, even if the school's files have changed since the review. That's
   because `print` reviews the letters again each time, and refuses any that's out of date.
+- **The roster.** A saved record is only used with a roster that has every child that it names, in a
+  mark, a sign-in, a note, a call or any letter.
 - **Saving.** Only one function writes files. It takes the lock before it reads the record, and saves
   at most once. A record that's unreadable or damaged is never taken for a new one. But if
   record.json is missing, a new record is started without warning.
@@ -231,6 +235,7 @@ Only tested:
 - Reading the CSV files and the settings, which rows are refused, and that each row is recorded.
   That includes ditto marks, sign-ins before 06:00 and reading `void`.
 - That the order of a run's files never decides a mark.
+- That a child can be deleted from the roster if the record doesn't name them.
 - Working out today's date and the half of the day, and passing each command its arguments.
 - The words of the report and the letters, and that they show all that was worked out. That includes
   how line breaks, tabs, direction marks and control characters are printed.

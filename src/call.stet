@@ -1,7 +1,7 @@
 // The calls that the office has made to each household.
 import json { Json }
 import time { Date }
-import ./letter { Absence, is_named }
+import ./letter { Absence, is_named, pupils_in }
 
 pub type Outcome = reached | unanswered
 
@@ -45,10 +45,24 @@ pub spec fn CallLog.names(self, pupil: Str) -> Bool {
 
 // The ids of all the pupils that a call is about.
 pub fn CallLog.pupils(self) -> Set<Text> {
+  claim every pupil: Text { result.has(pupil) == @names(pupil) }
+
   var pupils = Set<Text>()
   for _, calls in @by_household {
-    for call in calls {
-      for absence in call.about { pupils.add(absence.pupil) }
+    invariant every pupil: Text {
+      pupils.has(pupil) == any household, made in @by_household {
+        not _rest.has(household) and any call in made { is_named(pupil, call.about) }
+      }
+    }
+
+    spec before = pupils
+    for at, call in calls {
+      invariant every pupil: Text {
+        pupils.has(pupil)
+          == (before.has(pupil) or any done in calls[..at] { is_named(pupil, done.about) })
+      }
+
+      pupils.add_all(pupils_in(call.about))
     }
   }
 

@@ -2,7 +2,7 @@
 import json { Json }
 import time { Date }
 import ./calendar { Calendar }
-import ./letter { Absence, Letter, Mailed, is_named, reaching, tally }
+import ./letter { Absence, Letter, Mailed, is_named, pupils_in, reaching, tally }
 import ./school { Notice }
 
 pub table Lapse    | explanation: Str {
@@ -75,6 +75,19 @@ pub spec fn Family.names(self, pupil: Str) -> Bool {
         or is_named(pupil, mailed.corrected)
         or is_named(pupil, mailed.told)
     }
+}
+
+// The ids of all the pupils that a letter is about, whatever has become of it.
+pub fn Family.pupils(self) -> Set<Text> {
+  claim every pupil: Text { result.has(pupil) == @names(pupil) }
+
+  var pupils = pupils_in(@draft?.cited else [])
+  for lapsed in @canceled { pupils.add_all(pupils_in(lapsed.letter.cited)) }
+  for mailed in @mailed {
+    pupils.add_all(pupils_in(mailed.letter.cited + mailed.corrected + mailed.told))
+  }
+
+  pupils
 }
 
 // The stage of the sternest letter that was mailed and isn't withdrawn, or 0.

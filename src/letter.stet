@@ -10,6 +10,12 @@ pub spec fn is_named(pupil: Str, absences: [Absence]) -> Bool {
   any absence in absences { absence.pupil == pupil }
 }
 
+pub fn pupils_in(absences: [Absence]) -> Set<Text> {
+  claim every pupil: Text { result.has(pupil) == is_named(pupil, absences) }
+
+  Set.of(absences.map(absence => absence.pupil))
+}
+
 // A letter doesn't change once it's drafted, so its number always means the same piece of paper.
 pub data Letter {
   number: Count,   // among the household's letters

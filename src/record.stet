@@ -50,7 +50,7 @@ pub fn Record.check_against(self, office: Office) {
     )
   }
 
-  for id in @attendance.pupils().union(@calls.pupils()) {
+  for id in @pupils() {
     if not office.roster.pupils.has(id) {
       fail Refusal(
         "pupil {id} is in the record but not in pupils.csv. Keep the row, and give it a \"to\" date"
@@ -79,6 +79,25 @@ pub fn Record.check_against(self, office: Office) {
       )
     }
   }
+}
+
+// The ids of all the pupils that it has anything about.
+fn Record.pupils(self) -> Set<Text> {
+  claim every pupil: Text { result.has(pupil) == @names(pupil) }
+
+  var pupils = @attendance.pupils().union(@calls.pupils())
+  for _, family in @families {
+    invariant every pupil: Text {
+      pupils.has(pupil)
+        == (@attendance.names(pupil)
+          or @calls.names(pupil)
+          or any id, done in @families { not _rest.has(id) and done.names(pupil) })
+    }
+
+    pupils.add_all(family.pupils())
+  }
+
+  pupils
 }
 
 // There's at most one, except in a record from a version that let a mailed letter be retitled.
