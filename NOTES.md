@@ -1,10 +1,9 @@
 # Notes
 
 ## Open questions
-- Should the record be able to say that a letter really went out too soon? `sent --on` refuses a date
-  that would put one of a household's letters before the end of an earlier one's response period,
-  since rules 4 and 8 outrank it. As everywhere else, a withdrawn letter's period counts, even if the
-  letter after it is no sterner. So if that did happen, the true date can't be recorded.
+- Should error messages print text as letters and reports do? "Every command's output" was taken to
+  mean what a command prints when it succeeds. An error writes line breaks and direction marks as
+  escapes, such as `\x0a`, since that's the only sign of why an id that looks right doesn't match.
 
 ## Rules that must always hold
 1. A register that wasn't handed in is reported as missing, and makes nobody present or absent.
@@ -39,6 +38,7 @@
 - A sign-in or a note is kept while its half day is unmarked, and applies when a mark comes.
 - A sign-in before `morning_ends` is for the morning, and any other for the afternoon. Changing that
   setting doesn't move the sign-ins that have been merged.
+- A sign-in outranks an absent mark for its half day, even if the register was taken after it.
 - A child who turns up in the afternoon is off today's list, but the morning still counts as an
   absence, and a call that day is about it too. It has no bearing on a sibling's row in today's list.
 - An earlier absence whose register only came today goes on the follow-up list, not on today's.
@@ -59,9 +59,13 @@
   disagrees with an earlier file's is such a row.
 - A `void` mark is checked as any other is. Its half day is then reported as if the mark had never
   come. Where there's no mark, it changes nothing.
+- A note may run for any length of time in the year, and the report doesn't list long ones.
 - A void note takes back every earlier note for its half days.
 - Thresholds apply to each child, and siblings' absences aren't added together. But the stage is the
   household's, so a second letter can be about a different child than the first.
+- school.json may have a threshold that the window and `explain_days` put out of reach.
+- A child isn't enrolled on a day outside their rows' dates, even a day off between two classes. A
+  `morning` on such a day treats them as having left.
 - A household has at most one draft, which names each enrolled child who was at its threshold when
   it was drafted.
 - A draft doesn't take in later absences, or those that stop waiting. It's canceled if a day that it
@@ -89,7 +93,8 @@
 - `--on` can't be after `--today`, if that's given.
 - A saved mailing date that's before a day that its letter cites stays in force until it's put right,
   but `sent --on` won't take it again.
-- `sent --on` can change a withdrawn letter's date too. It names every letter that it refuses.
+- `sent --on` can change a withdrawn letter's date too. It names every letter that it refuses. A
+  withdrawn letter's period counts toward the order of the dates, even if the next is no sterner.
 - No letter is drafted during any response period, even a withdrawn letter's. A period includes its
   last day, and keeps the length that the letter promised if the settings change.
 - Letters are still drafted after the school year ends, from its last window.
@@ -102,5 +107,3 @@
   and U+2029 show as `�`. In a letter's wrapped paragraphs, a run of spaces and tabs is one space.
 - The direction marks are U+061C, U+200E, U+200F, U+202A to U+202E and U+2066 to U+2069. They're left
   out only in printing, so they still count when ids, classes or titles are compared.
-- An error message writes line breaks, direction marks and control characters as escapes, such as
-  `\x0a`, so that it shows why an id that looks right doesn't match.

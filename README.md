@@ -134,6 +134,9 @@ In every CSV file, the roster's too, a quoted cell may run over several lines, a
 But then it can't begin, spaces aside, with a line break or the file's separator. That's how a ditto
 mark (`"`) reads, and it would swallow the rows below it, so the file is refused. Write the value out.
 
+**A ditto mark with other text after it, as in `" and cough`, isn't caught.** If a later cell ends
+with a quote, the rows up to there become part of that one cell, and are lost without warning.
+
 | Kind | Columns | Values |
 |-|-|-|
 | Registers | `date,session,class,pupil,mark` | The session is `am` or `pm`, and the mark `present`, `late`, `absent`, or `void` to take back a mark. |

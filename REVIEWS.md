@@ -1,5 +1,8 @@
 # Reviews
 
+The bugs below are fixed, and the owner has settled the questions. README.md and NOTES.md say what
+holds today.
+
 ## 2027-01-08, after `sent --on`
 
 One small bug, in printed text. No status, call list or letter stage broke a stated rule. Each case
