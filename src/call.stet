@@ -49,12 +49,6 @@ pub fn CallLog.pupils(self) -> Set<Text> {
 
   var pupils = Set<Text>()
   for _, calls in @by_household {
-    invariant every pupil: Text {
-      pupils.has(pupil) == any household, made in @by_household {
-        not _rest.has(household) and any call in made { is_named(pupil, call.about) }
-      }
-    }
-
     spec before = pupils
     for at, call in calls {
       invariant every pupil: Text {
