@@ -877,6 +877,10 @@ test "whatever any cell or setting holds, every command prints it as its plain t
   in_school(() => expect_printed_plainly(pieces))
 }
 
+test "and for tabs on both sides of a line break" with scenarios {
+  in_school(() => expect_printed_plainly([:tab, :lf, :tab]))
+}
+
 test "so it is for each kind of character by itself" with scenarios {
   in_school(() => expect_printed_plainly([each(Piece.all)]))
 }

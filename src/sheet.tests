@@ -67,6 +67,17 @@ test "a cell of several lines may begin with another file's separator" {
   expect rows_in("a;b;c\n1;2;\",\n3\"\n") == [Row { a: "1", b: "2", c: ",\n3" }]
 }
 
+test "what's in a quoted cell doesn't decide the file's separator" {
+  separators = [",", ";", "\t", "|"]
+  (separator, other) = (each(separators), each(separators))
+  value = "x" + "{other}\n{other}z".repeat(each(1..5))
+  count = each(1..4)
+  headings = ["a", "b", "c"].map(name => "\"{name}\"").join(separator)
+  row = ["1", "\"{value}\"", "\"{value}\""].join(separator) + "\n"
+  text = "{each(headings, headings.replace(`"`, ""))}\n{row.repeat(count)}"
+  expect rows_in(text) == List.filled(count, Row { a: "1", b: value, c: value })
+}
+
 test "each pair of ditto marks is reported once, along with the file's other mistakes" {
   expect reasons(() => {
     _ = rows_in("a,b,c\n1,2,\"\n1,2,\"\n1,2,\"\n1,2,\"\nx\"y,2,3\n")
