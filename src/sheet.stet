@@ -9,7 +9,7 @@ pub type Sheet { name: Str, separator: csv.Separator, reader: csv.Reader }
 
 // `name` is the file's name, for messages. Headings are matched whatever their case.
 pub fn Sheet.new(name: Str, text: Str) -> Sheet {
-  separator = csv.guess_separator(text)
+  separator = separator_of(text)
   var reader = csv.named_reader(text, separator) catch e {
     fail Refusal(located(name, e.line, e.kind.message().text()))
   }
@@ -24,6 +24,19 @@ pub fn Sheet.new(name: Str, text: Str) -> Sheet {
   }
 
   Sheet { name, separator, reader }
+}
+
+// Cells of several lines can mislead the guess, so it only stands if it splits the headings.
+fn separator_of(text: Str) -> csv.Separator {
+  guess = csv.guess_separator(text)
+  candidates: List<csv.Separator> = [guess, ',', ';', '\t', '|']
+  for separator in candidates {
+    var reader = csv.reader(text, separator)
+    has_row = reader.next() catch _ { continue }
+    if has_row and reader.row.size > 1 { return separator }
+  }
+
+  guess
 }
 
 pub fn Sheet.has_column(self, heading: Str) -> Bool { @reader.names.has(heading) }
