@@ -110,6 +110,13 @@ pub spec fn Family.has_had_time(self, today: Date) -> Bool {
   every mailed in @mailed { mailed.has_period_ended(today) }
 }
 
+// Whether every response period is over by this date, even a withdrawn letter's.
+pub fn Family.have_periods_ended(self, date: Date) -> Bool {
+  claim result == @has_had_time(date)
+
+  @mailed.all(mailed => mailed.has_period_ended(date))
+}
+
 // Whether a child is at the threshold of the family's next letter, and nothing holds that up.
 pub spec fn Family.is_owed_letter(self, notices: [Notice], recent: [Absence], today: Date) -> Bool {
   @has_had_time(today)
@@ -272,7 +279,7 @@ fn Family.lapse(
   }
 
   // An earlier letter may have been given a new date since this one was drafted.
-  if not @mailed.all(mailed => mailed.has_period_ended(today)) { return :period_running }
+  if not @have_periods_ended(today) { return :period_running }
 
   none
 }
@@ -291,7 +298,7 @@ fn Family.due(self, notices: [Notice], recent: [Absence], today: Date) -> Letter
       and letter.stands_without([])
   }
 
-  if not @mailed.all(mailed => mailed.has_period_ended(today)) { return none }
+  if not @have_periods_ended(today) { return none }
   stage = @stage()
   notice = try notices.get(stage)
   cited = reaching(recent, notice.half_days)
@@ -310,7 +317,7 @@ pub fn Family.mail_draft(edit self, sent_on: Date, calendar: Calendar) {
     @draft is none and @mailed == old @mailed + [Mailed(letter, sent_on, calendar)]
   }
 
-  if not @mailed.all(mailed => mailed.has_period_ended(sent_on)) { fail NotMailed.too_soon }
+  if not @have_periods_ended(sent_on) { fail NotMailed.too_soon }
   letter = @draft.take() else fail NotMailed.no_draft
   @mailed.push(Mailed(letter, sent_on, calendar))
 }

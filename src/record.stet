@@ -445,7 +445,7 @@ pub fn Record.drafts_to_print(self, office: Office, ids: [LetterId]) -> List<(Le
     draft = family.draft else continue
     id = draft.id(household)
     if not ids.is_empty() and not ids.has(id) { continue }
-    if not family.mailed.all(mailed => mailed.has_period_ended(office.today)) { fail too_soon(id) }
+    if not family.have_periods_ended(office.today) { fail too_soon(id) }
     if reviewed.families[household].draft != draft {
       fail Refusal("letter {id} is out of date. Run the morning command first")
     }
