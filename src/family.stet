@@ -306,25 +306,24 @@ fn Family.due(self, notices: [Notice], recent: [Absence], today: Date) -> Letter
   Letter { number: @mailed.size + @canceled.size + 1, stage: stage + 1, notice, cited }
 }
 
-pub type NotMailed = no_draft | too_soon
+// Why a letter can't be given a mailing date.
+pub type BadDate =
+  | after_today
+  | before_absence(last_cited: Date)
+  | too_soon  // An earlier letter's response period wouldn't have ended.
+  | too_late  // Its own period wouldn't have ended when a later letter was mailed.
 
 pub fn Family.mail_draft(edit self, sent_on: Date, calendar: Calendar) {
-  proved require if @draft is some(letter) { letter.could_go_out_on(sent_on) }
+  proved require @draft is some(letter) and letter.could_go_out_on(sent_on)
 
-  claim succeeds
-    == (old @draft is not none and (old @mailed).all(mailed => mailed.has_period_ended(sent_on)))
+  claim succeeds == (old self).has_had_time(sent_on)
   claim if succeeds and old @draft is some(letter) {
     @draft is none and @mailed == old @mailed + [Mailed(letter, sent_on, calendar)]
   }
 
-  if not @have_periods_ended(sent_on) { fail NotMailed.too_soon }
-  letter = @draft.take() else fail NotMailed.no_draft
+  if not @have_periods_ended(sent_on) { fail BadDate.too_soon }
+  letter = @draft.take() else panic("the caller has proved that there's a draft")
   @mailed.push(Mailed(letter, sent_on, calendar))
-}
-
-pub table BadDate | explanation: Str {
-  too_soon        | "that's before the end of an earlier letter's response period"
-  too_late        | "a later letter was mailed before its response period would end"
 }
 
 // Changes the day that `mailed[at]` went out.

@@ -41,7 +41,7 @@ test "however many absences there are, each letter waits for the one before it" 
 
   family.mail(20)
   family.see(absences, 23)
-  expect family.mail(24) fails :no_draft
+  expect family.draft is none
 
   family.see(absences, 24)
   expect family.draft?.stage == 2

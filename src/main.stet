@@ -8,6 +8,7 @@ import ./call { Outcome }
 import ./folder
 import ./inbox
 import ./letter { LetterId }
+import ./mailing
 import ./office { Office }
 import ./refusal { Refusal }
 import ./report
@@ -95,21 +96,13 @@ fn print(dir: Path, office: Office, ids: [LetterId]) -> Text {
     .join(page_break)
 }
 
-fn sent(dir: Path, office: Office, ids: [LetterId]) -> Text {
-  folder.change_record(dir, office, (edit record) => {
-    var output = ""
-    for id in ids { output += report.sent(id, record.mark_sent(id, office)) }
-
-    output
-  })
-}
-
-// Carries on past a letter that's refused, so as to name them all.
-fn sent_on(dir: Path, office: Office, ids: [LetterId], date: Date) -> Text {
+fn sent(dir: Path, office: Office, ids: [LetterId], on: Date?) -> Text {
   folder.change_record(dir, office, (edit record) => {
     var output = "", reasons = List<Text>()
     for id in ids {
-      mailed = record.mark_sent_on(id, date, office) catch refusal {
+      mailed = mailing.mark_sent(edit record, id, office, on) catch refusal {
+        // Plain `sent` stops at the first letter that's refused, while --on names them all.
+        if on is none { fail refusal }
         reasons += refusal.reasons
         continue
       }
@@ -136,8 +129,7 @@ fn run(options: Options) -> Text {
     :morning(files) => morning(dir, office, files)
     :called(household, word) => called(dir, office, household, word)
     :print(ids) => print(dir, office, ids)
-    :sent(ids, Sent { on: none }) => sent(dir, office, ids)
-    :sent(ids, Sent { on: some(date) }) => sent_on(dir, office, ids, date)
+    :sent(ids, Sent { on }) => sent(dir, office, ids, on)
     :told(ids) => told(dir, office, ids)
     :household(id) =>
       report.letters_and_calls(folder.read_record(dir, office), office, office.roster.household(id))

@@ -1,6 +1,7 @@
 // The claims and the model know a letter by its place in school.json. A family knows it by its
 // title, so this follows the titles that one is mailed while the school rearranges its list.
 import ./inbox
+import ./mailing
 import ./record { Record }
 import ./samples { office_on, reasons, register_headings, sep }
 import ./school { Notice }
@@ -32,7 +33,7 @@ test "however the list is changed, a family gets its letters in order and once e
     draft = record.families.get("H1")?.draft
     expect draft?.notice.title == titles.first_where(title => not received.has(title))
     if draft is some(letter) {
-      received.push(record.mark_sent(letter.id("H1"), office).letter.notice.title)
+      received.push(mailing.mark_sent(edit record, letter.id("H1"), office).letter.notice.title)
     }
   }
 }

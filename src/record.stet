@@ -3,8 +3,9 @@ import json { Json }
 import time { Date }
 import ./attendance { Attendance }
 import ./call { Call, CallLog, Outcome }
-import ./family { BadDate, Family }
-import ./letter { Absence, Letter, LetterId, Mailed, tally }
+import ./family { Family }
+import ./letter { Absence, Letter, LetterId, tally }
+import ./mailing
 import ./office { Office }
 import ./refusal { Refusal }
 import ./school { Count }
@@ -391,10 +392,6 @@ pub fn Record.letter(self, id: LetterId) -> Letter {
 
 fn no_such_letter(id: LetterId) -> Refusal { Refusal("there's no letter {id}") }
 
-fn too_soon(id: LetterId) -> Refusal {
-  Refusal("letter {id} has to wait for an earlier one's response period")
-}
-
 // What has to be true of any letter that's put on paper for a household.
 pub spec fn Record.may_print(self, household: Str, letter: Letter, office: Office) -> Bool {
   family = @family(household)
@@ -445,7 +442,7 @@ pub fn Record.drafts_to_print(self, office: Office, ids: [LetterId]) -> List<(Le
     draft = family.draft else continue
     id = draft.id(household)
     if not ids.is_empty() and not ids.has(id) { continue }
-    if not family.have_periods_ended(office.today) { fail too_soon(id) }
+    if not family.have_periods_ended(office.today) { fail mailing.refusal(id, :too_soon, office) }
     if reviewed.families[household].draft != draft {
       fail Refusal("letter {id} is out of date. Run the morning command first")
     }
@@ -456,123 +453,10 @@ pub fn Record.drafts_to_print(self, office: Office, ids: [LetterId]) -> List<(Le
   drafts
 }
 
-spec fn Record.changes_only(self, household: Str, before: Record) -> Bool {
+pub spec fn Record.changes_only(self, household: Str, before: Record) -> Bool {
   identical(@attendance, before.attendance)
     and identical(@calls, before.calls)
     and every other: Text { other == household or @family(other) == before.family(other) }
-}
-
-// Starts a letter's response period. Saying so a second time doesn't start it again.
-pub fn Record.mark_sent(edit self, id: LetterId, office: Office) -> Mailed {
-  spec was = (old self).family(id.household)
-
-  // The draft with this id is recorded as mailed today, once its absences have come and the family
-  // has had its time. Any other id, such as a canceled letter's, changes nothing.
-  claim if was.draft is some(draft)
-      and draft.number == id.number
-      and draft.could_go_out_on(office.today)
-      and was.has_had_time(office.today) {
-    succeeds
-      and @family(id.household).draft is none
-      and @family(id.household).mailed
-        == was.mailed + [Mailed(draft, office.today, office.school.calendar)]
-  } else {
-    @family(id.household) == was
-  }
-
-  claim if succeeds {
-    @family(id.household).mailed.has(result) and result.letter.number == id.number
-  }
-
-  claim @changes_only(id.household, old self)
-
-  letter = @letter(id)
-  edit family = @families[id.household]
-  if family.draft == letter {
-    check_not_before_absences(id, letter, office.today)
-    family.mail_draft(office.today, office.school.calendar) catch e {
-      match e {
-        :too_soon => fail too_soon(id)
-        :no_draft => panic("the letter is the family's draft")
-      }
-    }
-  }
-
-  family.mailed.first_where(mailed => mailed.letter == letter) else panic("it's been mailed")
-}
-
-// Records the day that a letter really went out, whether or not it's been recorded as mailed.
-pub fn Record.mark_sent_on(edit self, id: LetterId, date: Date, office: Office) -> Mailed {
-  spec was = (old self).family(id.household)
-  spec calendar = office.school.calendar
-
-  // A draft is mailed on that date, and a mailed letter moves to it, unless it's still to come, is
-  // before a day that the letter cites or would cut a response period short. Any other id, such as
-  // a canceled letter's, is refused.
-  claim if was.draft is some(draft) and draft.number == id.number {
-    succeeds == (date <= office.today and draft.could_go_out_on(date) and was.has_had_time(date))
-      and if succeeds {
-        @family(id.household).draft is none
-          and @family(id.household).mailed == was.mailed + [Mailed(draft, date, calendar)]
-      }
-  } else if was.mailed.find_where(mailed => mailed.letter.number == id.number) is some(i) {
-    moved = was.mailed[i].redated(date, calendar)
-    succeeds
-        == (date <= office.today
-          and moved.letter.could_go_out_on(date)
-          and was.has_room_for(i, moved))
-      and if succeeds {
-        @family(id.household).draft == was.draft
-          and @family(id.household).mailed == was.mailed.with_item_at(i, moved)
-      }
-  } else {
-    fails
-  }
-
-  // What's shown is what's kept, and from that date the family has all the days that it promised.
-  claim if succeeds {
-    @family(id.household).mailed.has(result)
-      and result.letter.number == id.number
-      and result.sent_on == date
-      and every day: Date {
-        if @family(id.household).has_had_time(day) {
-          day.day_number() > date.day_number() + result.letter.notice.response_days
-        }
-      }
-  }
-
-  claim @changes_only(id.household, old self)
-
-  letter = @letter(id)
-  if date > office.today { fail bad_date(id, date, "that's after today") }
-  check_not_before_absences(id, letter, date)
-
-  edit family = @families[id.household]
-  if family.draft == letter {
-    family.mail_draft(date, office.school.calendar) catch e {
-      match e {
-        :too_soon => fail bad_date(id, date, BadDate.too_soon.explanation)
-        :no_draft => panic("the letter is the family's draft")
-      }
-    }
-  }
-
-  at = family.mailed.find_where(mailed => mailed.letter == letter) else panic("it's been mailed")
-  family.redate(at, date, office.school.calendar) catch e { fail bad_date(id, date, e.explanation) }
-  family.mailed[at]
-}
-
-fn check_not_before_absences(id: LetterId, letter: Letter, date: Date) {
-  claim succeeds == letter.could_go_out_on(date)
-
-  if letter.cited.max_by(absence => absence.half_day.date) is some(last)
-      and date < last.half_day.date {
-    fail bad_date(id, date, "it cites an absence on {last.half_day.date}")
-  }
-}
-
-fn bad_date(id: LetterId, date: Date, why: Str) -> Refusal {
-  Refusal("letter {id} can't be dated {date}: {why}")
 }
 
 pub fn Record.mark_told(edit self, id: LetterId) {

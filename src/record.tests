@@ -226,7 +226,7 @@ fn Trial.mail_on(edit self, child: Child, number: Few, day: Int) {
   for edit home in @homes {
     if home.id != @facts.homes[child] { continue }
     id = LetterId { household: home.id, number }
-    refusals = reasons(() => { _ = @record.mark_sent_on(id, sep(day), @office) })
+    refusals = reasons(() => { _ = mailing.mark_sent(edit @record, id, @office, sep(day)) })
     expect refusals.is_empty() == home.mail(number, day, @facts)
   }
 }
@@ -260,7 +260,10 @@ fn Trial.perform(edit self, step: Step) {
     :void_call(child) => @void_call(child)
     :mail_all => for edit home in @homes {
       paper = home.draft else continue
-      refusals = reasons(() => { _ = @record.mark_sent(id_of(home.id, paper), @office) })
+      refusals = reasons(() => {
+        _ = mailing.mark_sent(edit @record, id_of(home.id, paper), @office)
+      })
+
       expect refusals.is_empty() == home.mail(paper.number, @facts.today, @facts)
     }
     :mail_on(child, number, ago) => @mail_on(child, number, @facts.today - ago)
