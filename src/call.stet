@@ -1,7 +1,7 @@
 // The calls that the office has made to each household.
 import json { Json }
 import time { Date }
-import ./letter { Absence, is_named, pupils_in }
+import ./absence { Absence, is_named, pupils_in }
 
 pub type Outcome = reached | unanswered
 

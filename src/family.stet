@@ -1,8 +1,9 @@
 // One household's letters, and the rules for when the next may go out.
 import json { Json }
 import time { Date }
+import ./absence { Absence, is_named, pupils_in }
 import ./calendar { Calendar }
-import ./letter { Absence, Letter, Mailed, is_named, pupils_in, reaching, tally }
+import ./letter { Letter, Mailed, reaching, tally }
 import ./school { Notice }
 
 pub table Lapse    | explanation: Str {

@@ -1,6 +1,6 @@
 // The earlier absences that nobody has explained, or spoken to the family about.
+import ./absence { Absence }
 import ./calendar { HalfDay }
-import ./letter { Absence }
 import ./office { Office }
 import ./record { Record }
 

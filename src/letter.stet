@@ -1,20 +1,8 @@
 // A letter, the absences that call for one, and what corrections do to one that's been mailed.
 import time { Date }
-import ./calendar { Calendar, HalfDay }
+import ./absence { Absence }
+import ./calendar { Calendar }
 import ./school { Count, Notice }
-
-// A half day that counts toward a letter.
-pub data Absence { pupil: Text, half_day: HalfDay }
-
-pub spec fn is_named(pupil: Str, absences: [Absence]) -> Bool {
-  any absence in absences { absence.pupil == pupil }
-}
-
-pub fn pupils_in(absences: [Absence]) -> Set<Text> {
-  claim every pupil: Text { result.has(pupil) == is_named(pupil, absences) }
-
-  Set.of(absences.map(absence => absence.pupil))
-}
 
 // A letter doesn't change once it's drafted, so its number always means the same piece of paper.
 pub data Letter {

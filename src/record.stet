@@ -1,10 +1,11 @@
 // Everything that's remembered from one run to the next.
 import json { Json }
 import time { Date }
+import ./absence { Absence }
 import ./attendance { Attendance }
 import ./call { Call, CallLog, Outcome }
 import ./family { Family }
-import ./letter { Absence, Letter, LetterId, tally }
+import ./letter { Letter, LetterId, tally }
 import ./mailing
 import ./office { Office }
 import ./refusal { Refusal }

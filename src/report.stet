@@ -1,11 +1,12 @@
 // What the secretary reads on the screen.
 import unicode
+import ./absence { Absence }
 import ./attendance { Attendance, Status }
 import ./calendar { HalfDay }
 import ./call { Call, Outcome }
 import ./family { Family }
 import ./follow_up
-import ./letter { Absence, Letter, LetterId, Mailed }
+import ./letter { Letter, LetterId, Mailed }
 import ./office { Office }
 import ./printable
 import ./record { Record }

@@ -1,8 +1,8 @@
 // Who nobody can account for: the registers that are missing, and the homes to call.
 import time { Date }
+import ./absence { Absence }
 import ./attendance { Attendance }
 import ./calendar { Calendar, HalfDay, Session }
-import ./letter { Absence }
 import ./roster { Pupil }
 
 // A register that's missing, or that leaves out some of its class.

@@ -3,7 +3,8 @@ import time { Date }
 import unicode
 import zone
 import unicode/wrapping
-import ./letter { Absence, Letter }
+import ./absence { Absence }
+import ./letter { Letter }
 import ./office { Office }
 import ./printable
 import ./roster { Household }
