@@ -1,6 +1,7 @@
 // The earlier absences that nobody has explained, or spoken to the family about.
 import ./absence { Absence }
 import ./calendar { HalfDay }
+import ./counting
 import ./office { Office }
 import ./record { Record }
 
@@ -11,7 +12,7 @@ pub data FollowUp {
 }
 
 spec fn needs_call(absence: Absence, household: Str, record: Record, office: Office) -> Bool {
-  record.is_open(absence, household, office)
+  counting.is_open(absence, household, record.attendance, office)
     and absence.half_day.date < office.today
     and every call in record.calls.to(household) {
       call.outcome != :reached or not call.about.has(absence)
@@ -35,7 +36,7 @@ pub fn list(record: Record, office: Office) -> List<FollowUp> {
   // No home is called about nothing, or about anything else.
   claim every row in result { row.is_true(record, office) }
 
-  open = record.open_absences(office)
+  open = counting.open_absences(record.attendance, office)
   var rows = List<FollowUp>()
   for household, _ in office.roster.households {
     invariant every done: Text, absence: Absence {

@@ -4,12 +4,12 @@ import time { Date }
 import ./absence { Absence }
 import ./attendance { Attendance }
 import ./call { Call, CallLog, Outcome }
+import ./counting { concerns, counts, is_open, waits }
 import ./family { Family }
 import ./letter { Letter, LetterId, tally }
 import ./mailing
 import ./office { Office }
 import ./refusal { Refusal }
-import ./school { Count }
 
 pub data Record {
   updated_on: Date,
@@ -114,184 +114,14 @@ fn Record.titles_mailed(self, stage: Int) -> List<Text> {
   titles
 }
 
-// Whether a half day can be held against a child: they were due in school, a register has them
-// absent, they didn't sign in, and it hasn't been excused.
-pub spec fn counts(absence: Absence, attendance: Attendance, office: Office) -> Bool {
-  date = absence.half_day.date
-  office.roster.pupils.get(absence.pupil) is some(pupil)
-    and pupil.is_enrolled_on(date)
-    and office.school.calendar.is_school_day(date)
-    and date <= office.today
-    and attendance.was_away(absence.pupil, absence.half_day)
-    and attendance.word_from_home(absence.pupil, absence.half_day) != :excused
-}
-
-pub spec fn is_unexplained(absence: Absence, attendance: Attendance, office: Office) -> Bool {
-  counts(absence, attendance, office)
-    and attendance.word_from_home(absence.pupil, absence.half_day) == :void
-}
-
-// Whether the family still has time to explain it.
-pub spec fn waits(absence: Absence, attendance: Attendance, office: Office) -> Bool {
-  calendar = office.school.calendar
-  is_unexplained(absence, attendance, office)
-    and office.today <= calendar.year.to
-    and calendar.school_days_after(absence.half_day.date, office.today) < office.school.explain_days
-}
-
-// Whether it's the absence of a child who is in this household, and at the school, today.
-pub spec fn concerns(absence: Absence, household: Str, office: Office) -> Bool {
-  office.roster.pupils.get(absence.pupil) is some(pupil)
-    and pupil.household == household
-    and pupil.is_enrolled_on(office.today)
-}
-
-// Every half day of the year so far that counts, waiting or not, by pupil and then in order.
-fn absences(attendance: Attendance, office: Office) -> Set<Absence> {
-  claim every absence: Absence { result.has(absence) == counts(absence, attendance, office) }
-
-  calendar = office.school.calendar
-  half_days = calendar.half_days_through(office.today)
-  var counted = Set<Absence>()
-  for id, pupil in office.roster.pupils {
-    invariant every absence: Absence {
-      counted.has(absence) == (counts(absence, attendance, office) and not _rest.has(absence.pupil))
-    }
-
-    spec before = counted
-    for at, half_day in half_days {
-      invariant every absence: Absence {
-        counted.has(absence)
-          == (before.has(absence)
-            or (absence.pupil == id
-              and half_days[..at].has(absence.half_day)
-              and counts(absence, attendance, office)))
-      }
-
-      status = attendance.status(calendar, pupil, half_day) else continue
-      if status.counts_toward_letters { counted.add(Absence { pupil: id, half_day }) }
-    }
-  }
-
-  counted
-}
-
-// The unexplained half days of the last `days` school days, by pupil and then in order.
-fn unexplained(attendance: Attendance, office: Office, days: Count) -> Set<Absence> {
-  claim every absence: Absence {
-    result.has(absence)
-      == (is_unexplained(absence, attendance, office)
-        and absence.half_day.date >= office.school.calendar.window_start(office.today, days))
-  }
-
-  calendar = office.school.calendar
-  start = calendar.window_start(office.today, days)
-  half_days = calendar.half_days_through(office.today).filter(half_day => half_day.date >= start)
-  var found = Set<Absence>()
-  for id, pupil in office.roster.pupils {
-    invariant every absence: Absence {
-      found.has(absence)
-        == (is_unexplained(absence, attendance, office)
-          and half_days.has(absence.half_day)
-          and not _rest.has(absence.pupil))
-    }
-
-    spec before = found
-    for at, half_day in half_days {
-      invariant every absence: Absence {
-        found.has(absence)
-          == (before.has(absence)
-            or (absence.pupil == id
-              and half_days[..at].has(absence.half_day)
-              and is_unexplained(absence, attendance, office)))
-      }
-
-      if attendance.status(calendar, pupil, half_day) == :unexplained {
-        found.add(Absence { pupil: id, half_day })
-      }
-    }
-  }
-
-  found
-}
-
-// The half days that families still have time to explain.
-fn still_waiting(attendance: Attendance, office: Office) -> Set<Absence> {
-  claim every absence: Absence { result.has(absence) == waits(absence, attendance, office) }
-
-  days = office.school.explain_days
-  if days == 0 or office.today > office.school.calendar.year.to { return Set() }
-  unexplained(attendance, office, days)
-}
-
-// The absences in the rolling window of the children who are still enrolled, by household.
-fn in_window(counted: Set<Absence>, office: Office) -> Map<Text, List<Absence>> {
-  proved require every absence in counted { office.roster.pupils.has(absence.pupil) }
-
-  // Each is listed once, under its own household.
-  spec start = office.school.calendar.window_start(office.today, office.school.window_days)
-  claim every household: Text, absence: Absence {
-    (result.get(household) else []).count_of(absence)
-      == if counted.has(absence)
-          and absence.half_day.date >= start
-          and concerns(absence, household, office) {
-            1
-          } else {
-            0
-          }
-  }
-
-  window_start = office.school.calendar.window_start(office.today, office.school.window_days)
-  var recent = Map<Text, List<Absence>>()
-  for absence in counted {
-    invariant every household: Text, seen: Absence {
-      (recent.get(household) else []).count_of(seen)
-        == if counted.has(seen)
-            and not _rest.has(seen)
-            and seen.half_day.date >= start
-            and concerns(seen, household, office) {
-              1
-            } else {
-              0
-            }
-    }
-
-    pupil = office.roster.pupils[absence.pupil]
-    if absence.half_day.date >= window_start and pupil.class_on(office.today) is not none {
-      recent.get_or_insert(pupil.household, []).push(absence)
-    }
-  }
-
-  recent
-}
-
-// Whether it's something to ask this household about: a half day in the window that's unexplained,
-// of a child of theirs who is enrolled today.
-pub spec fn Record.is_open(self, absence: Absence, household: Str, office: Office) -> Bool {
-  is_unexplained(absence, @attendance, office)
-    and concerns(absence, household, office)
-    and absence.half_day.date
-      >= office.school.calendar.window_start(office.today, office.school.window_days)
-}
-
-// What there is to ask each household about, by pupil and then in order.
-pub fn Record.open_absences(self, office: Office) -> Map<Text, List<Absence>> {
-  claim every household: Text, absence: Absence {
-    (result.get(household) else []).count_of(absence)
-      == if @is_open(absence, household, office) { 1 } else { 0 }
-  }
-
-  in_window(unexplained(@attendance, office, office.school.window_days), office)
-}
-
 pub spec fn Record.family(self, household: Str) -> Family { @families.get(household) else Family() }
 
 // Whether every household's letters are right for all of the year's absences, and for its own in
 // the window that aren't waiting.
 pub spec fn Record.is_reviewed(self, office: Office) -> Bool {
-  counted = absences(@attendance, office)
-  waiting = still_waiting(@attendance, office)
-  recent = in_window(counted.difference(waiting), office)
+  counted = counting.counted_this_year(@attendance, office)
+  waiting = counting.still_waiting(@attendance, office)
+  recent = counting.in_window(counted.difference(waiting), office)
   every id, _ in office.roster.households {
     @family(id)
       .is_up_to_date(office.school.letters, counted, waiting, recent.get(id) else [], office.today)
@@ -314,9 +144,9 @@ pub fn Record.review_letters(edit self, office: Office) {
   }
 
   // No draft is canceled without cause, or begun during a response period.
-  spec all = absences(old @attendance, office)
-  spec held = still_waiting(old @attendance, office)
-  spec window = in_window(all.difference(held), office)
+  spec all = counting.counted_this_year(old @attendance, office)
+  spec held = counting.still_waiting(old @attendance, office)
+  spec window = counting.in_window(all.difference(held), office)
   claim every id: Text {
     @family(id).follows(
       (old self).family(id),
@@ -332,9 +162,9 @@ pub fn Record.review_letters(edit self, office: Office) {
   claim every id: Text { @family(id).has_same_mailings((old self).family(id)) }
   claim identical(@attendance, old @attendance) and identical(@calls, old @calls)
 
-  counted = absences(@attendance, office)
-  waiting = still_waiting(@attendance, office)
-  recent = in_window(counted.difference(waiting), office)
+  counted = counting.counted_this_year(@attendance, office)
+  waiting = counting.still_waiting(@attendance, office)
+  recent = counting.in_window(counted.difference(waiting), office)
   for id, _ in office.roster.households {
     invariant every done, _ in office.roster.households {
       _rest.has(done)
@@ -503,15 +333,15 @@ pub fn Record.add_call(edit self, household: Str, outcome: Outcome, office: Offi
       and call.outcome == outcome
       and call.about.size > 0
       and every absence: Absence {
-        call.about.has(absence) == @is_open(absence, household, office)
+        call.about.has(absence) == is_open(absence, household, @attendance, office)
       }
   } else {
     @calls.to(household) == was
-      and every absence: Absence { not @is_open(absence, household, office) }
+      and every absence: Absence { not is_open(absence, household, @attendance, office) }
   }
 
   _ = office.roster.household(household)
-  open = @open_absences(office)
+  open = counting.open_absences(@attendance, office)
   about = open.get(household) else []
   if about.is_empty() {
     fail Refusal("household {household} has no unexplained absences to call about")
