@@ -10,6 +10,7 @@ import ./inbox
 import ./letter { LetterId }
 import ./mailing
 import ./office { Office }
+import ./print_run
 import ./refusal { Refusal }
 import ./report
 import ./wording
@@ -20,7 +21,8 @@ claim never uses files except [files.read, folder.change_record]
 // No command prints a letter over an excused day or one that there's still time to explain, about
 // another household's child, or before the previous one was mailed and its response period ended.
 claim before wording.page(letter, household, office) {
-  last folder.read_record returned record and record.may_print(household.id, letter, office)
+  last folder.read_record returned record
+    and print_run.may_print(record, household.id, letter, office)
 }
 
 // Turns class registers, late sign-ins and notes from home into calls and letters.
@@ -90,8 +92,7 @@ fn called(dir: Path, office: Office, household: Str, word: Called) -> Text {
 const page_break = "\u{c}"
 
 fn print(dir: Path, office: Office, ids: [LetterId]) -> Text {
-  folder.read_record(dir, office)
-    .drafts_to_print(office, ids)
+  print_run.drafts_to_print(folder.read_record(dir, office), office, ids)
     .map(((id, letter)) => wording.page(letter, office.roster.household(id.household), office))
     .join(page_break)
 }

@@ -7,7 +7,6 @@ import ./call { Call, CallLog, Outcome }
 import ./counting { concerns, counts, is_open, waits }
 import ./family { Family }
 import ./letter { Letter, LetterId, tally }
-import ./mailing
 import ./office { Office }
 import ./refusal { Refusal }
 
@@ -223,67 +222,7 @@ pub fn Record.letter(self, id: LetterId) -> Letter {
 
 fn no_such_letter(id: LetterId) -> Refusal { Refusal("there's no letter {id}") }
 
-// What has to be true of any letter that's put on paper for a household.
-pub spec fn Record.may_print(self, household: Str, letter: Letter, office: Office) -> Bool {
-  family = @family(household)
-  family.draft == letter
-    and family.has_had_time(office.today)
-    and (letter.stage == 1
-      or any mailed in family.mailed { mailed.letter.stage == letter.stage - 1 })
-    and every absence in letter.cited {
-      counts(absence, @attendance, office)
-        and not waits(absence, @attendance, office)
-        and concerns(absence, household, office)
-    }
-}
-
-// The drafts with these ids, or all of them if there are no ids.
-pub fn Record.drafts_to_print(self, office: Office, ids: [LetterId]) -> List<(LetterId, Letter)> {
-  proved require @fits(office)
-
-  claim if succeeds {
-    every (id, letter) in result {
-      @may_print(id.household, letter, office)
-        and id.number == letter.number
-        and (ids.is_empty() or ids.has(id))
-    }
-  }
-
-  // No draft that was asked for is quietly left out.
-  claim if succeeds {
-    every household, family in @families {
-      if family.draft is some(draft) and (ids.is_empty() or ids.has(draft.id(household))) {
-        result.has((draft.id(household), draft))
-      }
-    }
-  }
-
-  for id in ids {
-    if @letter(id) != @families[id.household].draft {
-      fail Refusal("letter {id} has already been mailed")
-    }
-  }
-
-  // The roster, the settings or the date may have changed since the letters were last reviewed.
-  var reviewed = copy self
-  reviewed.review_letters(office)
-
-  var drafts = List<(LetterId, Letter)>()
-  for household, family in @families {
-    draft = family.draft else continue
-    id = draft.id(household)
-    if not ids.is_empty() and not ids.has(id) { continue }
-    if not family.have_periods_ended(office.today) { fail mailing.refusal(id, :too_soon, office) }
-    if reviewed.families[household].draft != draft {
-      fail Refusal("letter {id} is out of date. Run the morning command first")
-    }
-
-    drafts.push((id, draft))
-  }
-
-  drafts
-}
-
+// No status or call has changed, and nor have any other household's letters.
 pub spec fn Record.changes_only(self, household: Str, before: Record) -> Bool {
   identical(@attendance, before.attendance)
     and identical(@calls, before.calls)

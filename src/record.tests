@@ -4,7 +4,9 @@ import time { TimeOfDay }
 import ./attendance { Decision, Mark }
 import ./calendar { HalfDay, Session }
 import ./inbox
+import ./mailing
 import ./model { Child, Facts, Home, Move, Paper, Ring, Rule, Slot, Time, is_in_year, slots }
+import ./print_run { drafts_to_print }
 import ./report
 import ./roster { Roster }
 import ./school { School }
@@ -363,9 +365,9 @@ fn Trial.compare_printing(self) {
   }
 
   if is_stale {
-    expect @record.drafts_to_print(@office, []) fails Refusal { .. }
+    expect drafts_to_print(@record, @office, []) fails Refusal { .. }
   } else {
-    expect @record.drafts_to_print(@office, []).map(((id, _)) => "{id}").sorted() == drafts
+    expect drafts_to_print(@record, @office, []).map(((id, _)) => "{id}").sorted() == drafts
   }
 }
 
