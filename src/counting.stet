@@ -59,22 +59,18 @@ pub spec fn is_open(
     and is_in_window(absence, office)
 }
 
-// Every half day of the year so far that counts, waiting or not, by pupil and then in order.
-pub fn counted_this_year(attendance: Attendance, office: Office) -> Set<Absence> {
-  claim every absence: Absence { result.has(absence) == counts(absence, attendance, office) }
-
-  first_day = office.school.calendar.year.from
-  find_since(first_day, attendance, office, status => status.counts_toward_letters)
+// The whole school's absences, as its letters go by them.
+pub data Absences {
+  counted: Set<Absence>,
+  waiting: Set<Absence>,
+  recent: Map<Text, List<Absence>>,  // by household, those that go toward a threshold
 }
 
-// The half days that families still have time to explain.
-pub fn still_waiting(attendance: Attendance, office: Office) -> Set<Absence> {
-  claim every absence: Absence { result.has(absence) == waits(absence, attendance, office) }
-
-  calendar = office.school.calendar
-  days = office.school.explain_days
-  if days == 0 or office.today > calendar.year.to { return Set() }
-  unexplained_since(calendar.window_start(office.today, days), attendance, office)
+pub fn for_letters(attendance: Attendance, office: Office) -> Absences {
+  counted = counted_this_year(attendance, office)
+  waiting = still_waiting(attendance, office)
+  recent = in_window(counted.difference(waiting), office)
+  Absences { counted, waiting, recent }
 }
 
 // What there is to ask each household about, by pupil and then in order.
@@ -85,6 +81,24 @@ pub fn open_absences(attendance: Attendance, office: Office) -> Map<Text, List<A
   }
 
   in_window(unexplained_since(window_start(office), attendance, office), office)
+}
+
+// Every half day of the year so far that counts, waiting or not, by pupil and then in order.
+fn counted_this_year(attendance: Attendance, office: Office) -> Set<Absence> {
+  claim every absence: Absence { result.has(absence) == counts(absence, attendance, office) }
+
+  first_day = office.school.calendar.year.from
+  find_since(first_day, attendance, office, status => status.counts_toward_letters)
+}
+
+// The half days that families still have time to explain.
+fn still_waiting(attendance: Attendance, office: Office) -> Set<Absence> {
+  claim every absence: Absence { result.has(absence) == waits(absence, attendance, office) }
+
+  calendar = office.school.calendar
+  days = office.school.explain_days
+  if days == 0 or office.today > calendar.year.to { return Set() }
+  unexplained_since(calendar.window_start(office.today, days), attendance, office)
 }
 
 fn unexplained_since(start: Date, attendance: Attendance, office: Office) -> Set<Absence> {
@@ -151,7 +165,7 @@ fn window_start(office: Office) -> Date {
 }
 
 // Those of the absences that are in the window, of children who are still enrolled, by household.
-pub fn in_window(absences: Set<Absence>, office: Office) -> Map<Text, List<Absence>> {
+fn in_window(absences: Set<Absence>, office: Office) -> Map<Text, List<Absence>> {
   proved require every absence in absences { office.roster.pupils.has(absence.pupil) }
 
   // Each is listed once, under its own household.

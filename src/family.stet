@@ -118,32 +118,33 @@ pub fn Family.have_periods_ended(self, date: Date) -> Bool {
   @mailed.all(mailed => mailed.has_period_ended(date))
 }
 
+// What a review of one household's letters goes by.
+pub data Grounds {
+  notices: [Notice],
+  counted: read Set<Absence>,  // every absence of the year that still counts
+  waiting: read Set<Absence>,  // those of them that there's still time to explain
+  recent: [Absence],           // this household's others in the window
+  today: Date,
+}
+
 // Whether a child is at the threshold of the family's next letter, and nothing holds that up.
-pub spec fn Family.is_owed_letter(self, notices: [Notice], recent: [Absence], today: Date) -> Bool {
-  @has_had_time(today)
-    and notices.get(@stage()) is some(next)
-    and any absence in recent { tally(recent, absence.pupil) >= next.half_days }
+pub spec fn Family.is_owed_letter(self, grounds: Grounds) -> Bool {
+  @has_had_time(grounds.today)
+    and grounds.notices.get(@stage()) is some(next)
+    and any absence in grounds.recent { tally(grounds.recent, absence.pupil) >= next.half_days }
 }
 
 // Whether this is the family's next letter as the school words it now, no response period is
 // running, every day that it cites counts and isn't waiting, and every child that it names is at
 // its threshold.
-pub spec fn Family.deserves(
-  self,
-  letter: Letter,
-  notices: [Notice],
-  counted: Set<Absence>,
-  waiting: Set<Absence>,
-  recent: [Absence],
-  today: Date,
-) -> Bool {
+pub spec fn Family.deserves(self, letter: Letter, grounds: Grounds) -> Bool {
   letter.stage == @stage() + 1
-    and @has_had_time(today)
-    and notices.get(letter.stage - 1) == letter.notice
+    and @has_had_time(grounds.today)
+    and grounds.notices.get(letter.stage - 1) == letter.notice
     and every absence in letter.cited {
-      counted.has(absence)
-        and not waiting.has(absence)
-        and tally(recent, absence.pupil) >= letter.notice.half_days
+      grounds.counted.has(absence)
+        and not grounds.waiting.has(absence)
+        and tally(grounds.recent, absence.pupil) >= letter.notice.half_days
     }
 }
 
@@ -156,37 +157,18 @@ pub spec fn cites_all(letter: Letter, recent: [Absence]) -> Bool {
 }
 
 // What a review leaves true, so that a claim about the whole record can say it of each family.
-pub spec fn Family.is_up_to_date(
-  self,
-  notices: [Notice],
-  counted: Set<Absence>,
-  waiting: Set<Absence>,
-  recent: [Absence],
-  today: Date,
-) -> Bool {
+pub spec fn Family.is_up_to_date(self, grounds: Grounds) -> Bool {
   (every mailed in @mailed {
-    mailed.owns_up(counted) and mailed.is_fairly_flagged(counted)
+    mailed.owns_up(grounds.counted) and mailed.is_fairly_flagged(grounds.counted)
   })
-    and if @draft is some(draft) {
-      @deserves(draft, notices, counted, waiting, recent, today)
-    } else {
-      not @is_owed_letter(notices, recent, today)
-    }
+    and if @draft is some(draft) { @deserves(draft, grounds) } else { not @is_owed_letter(grounds) }
 }
 
 // A draft that's still deserved is kept, and a new one waits for every response period.
-pub spec fn Family.follows(
-  self,
-  before: Family,
-  notices: [Notice],
-  counted: Set<Absence>,
-  waiting: Set<Absence>,
-  recent: [Absence],
-  today: Date,
-) -> Bool {
+pub spec fn Family.follows(self, before: Family, grounds: Grounds) -> Bool {
   @draft == before.draft
-    or (not (before.draft is some(was) and @deserves(was, notices, counted, waiting, recent, today))
-      and (@draft is none or @has_had_time(today)))
+    or (not (before.draft is some(was) and @deserves(was, grounds))
+      and (@draft is none or @has_had_time(grounds.today)))
 }
 
 pub spec fn Family.has_same_mailings(self, other: Family) -> Bool {
@@ -198,25 +180,18 @@ pub spec fn Family.has_same_mailings(self, other: Family) -> Bool {
   }
 }
 
-// Brings the letters into line with the attendance. `counted` has every absence of the year that
-// still counts, `waiting` has those of them that there's still time to explain, and `recent` has
-// this household's others in the rolling window.
-pub fn Family.review(
-  edit self,
-  notices: [Notice],
-  counted: Set<Absence>,
-  waiting: Set<Absence>,
-  recent: [Absence],
-  today: Date,
-) {
-  proved require every absence in recent { counted.has(absence) and not waiting.has(absence) }
+// Brings the letters into line with the attendance.
+pub fn Family.review(edit self, grounds: Grounds) {
+  proved require every absence in grounds.recent {
+    grounds.counted.has(absence) and not grounds.waiting.has(absence)
+  }
 
   // No letter waits to be mailed over a day that has been excused, and a mailed one is flagged.
   claim if @draft is some(draft) {
-    every absence in draft.cited { counted.has(absence) }
+    every absence in draft.cited { grounds.counted.has(absence) }
   }
 
-  claim every mailed in @mailed { mailed.owns_up(counted) }
+  claim every mailed in @mailed { mailed.owns_up(grounds.counted) }
 
   // What was mailed, and when, is never forgotten.
   claim @has_same_mailings(old self)
@@ -229,80 +204,70 @@ pub fn Family.review(
   }
 
   // A family that's owed a letter has a draft, and no family has one that it doesn't deserve.
-  claim @is_up_to_date(notices, counted, waiting, recent, today)
+  claim @is_up_to_date(grounds)
 
   // A draft is kept for as long as it's deserved. Otherwise it's put among the canceled ones.
-  claim if old @draft is some(was)
-      and not @deserves(was, notices, counted, waiting, recent, today) {
+  claim if old @draft is some(was) and not @deserves(was, grounds) {
     @canceled.size == (old @canceled).size + 1
       and (old @canceled).is_prefix_of(@canceled)
       and @canceled.last() is some(lapsed)
       and lapsed.letter == was
-      and lapsed.canceled_on == today
+      and lapsed.canceled_on == grounds.today
   } else {
     @canceled == old @canceled and (old @draft is none or @draft == old @draft)
   }
 
   // No letter waits to be mailed during a response period, and a new one leaves out no child.
-  claim @draft is none or @has_had_time(today)
-  claim if @draft is some(draft) and @draft != old @draft { cites_all(draft, recent) }
+  claim @draft is none or @has_had_time(grounds.today)
+  claim if @draft is some(draft) and @draft != old @draft { cites_all(draft, grounds.recent) }
 
-  @mailed = @mailed.map(mailed => mailed.reviewed(counted))
-  if @draft is some(letter)
-      and @lapse(letter, notices, counted, waiting, recent, today) is some(why) {
-    @canceled.push(Canceled { letter, canceled_on: today, why })
+  @mailed = @mailed.map(mailed => mailed.reviewed(grounds.counted))
+  if @draft is some(letter) and @lapse(letter, grounds) is some(why) {
+    @canceled.push(Canceled { letter, canceled_on: grounds.today, why })
     @draft = none
   }
 
-  if @draft is none { @draft = @due(notices, recent, today) }
+  if @draft is none { @draft = @due(grounds) }
 }
 
 // Why a draft mustn't be mailed any more, if it mustn't.
-fn Family.lapse(
-  self,
-  draft: Letter,
-  notices: [Notice],
-  counted: Set<Absence>,
-  waiting: Set<Absence>,
-  recent: [Absence],
-  today: Date,
-) -> Lapse? {
-  claim (result is none) == @deserves(draft, notices, counted, waiting, recent, today)
+fn Family.lapse(self, draft: Letter, grounds: Grounds) -> Lapse? {
+  claim (result is none) == @deserves(draft, grounds)
 
-  if not draft.cited.all(absence => counted.has(absence)) { return :corrected }
-  if draft.cited.any(absence => waiting.has(absence)) { return :waiting_again }
+  if not draft.cited.all(absence => grounds.counted.has(absence)) { return :corrected }
+  if draft.cited.any(absence => grounds.waiting.has(absence)) { return :waiting_again }
   if draft.stage - 1 != @stage() { return :stage_changed }
-  if notices.get(draft.stage - 1) != draft.notice { return :settings_changed }
+  if grounds.notices.get(draft.stage - 1) != draft.notice { return :settings_changed }
 
-  still_due = reaching(recent, draft.notice.half_days)
+  still_due = reaching(grounds.recent, draft.notice.half_days)
   if not draft.cited.all(cited => still_due.any(absence => absence.pupil == cited.pupil)) {
     return :no_longer_due
   }
 
   // An earlier letter may have been given a new date since this one was drafted.
-  if not @have_periods_ended(today) { return :period_running }
+  if not @have_periods_ended(grounds.today) { return :period_running }
 
   none
 }
 
 // The letter that's due today, if any.
-fn Family.due(self, notices: [Notice], recent: [Absence], today: Date) -> Letter? {
+fn Family.due(self, grounds: Grounds) -> Letter? {
   // Nothing is drafted while the family still has time to respond.
-  claim result is none or every mailed in @mailed { mailed.has_period_ended(today) }
+  claim result is none or every mailed in @mailed { mailed.has_period_ended(grounds.today) }
 
   // Otherwise it's the next letter, as soon as one child is at its threshold.
-  claim (result is not none) == @is_owed_letter(notices, recent, today)
+  claim (result is not none) == @is_owed_letter(grounds)
   claim if result is some(letter) {
     letter.stage == @stage() + 1
-      and notices.get(@stage()) == letter.notice
-      and cites_all(letter, recent)
+      and grounds.notices.get(@stage()) == letter.notice
+      and cites_all(letter, grounds.recent)
       and letter.stands_without([])
   }
 
-  if not @have_periods_ended(today) { return none }
+  if not @have_periods_ended(grounds.today) { return none }
   stage = @stage()
-  notice = try notices.get(stage)
-  cited = reaching(recent, notice.half_days)
+  notice = try grounds.notices.get(stage)
+  cited = reaching(grounds.recent, notice.half_days)
   if cited.is_empty() { return none }
   Letter { number: @mailed.size + @canceled.size + 1, stage: stage + 1, notice, cited }
 }

@@ -1,12 +1,29 @@
 // The sample school's letters take 2, 4 and 6 half days, and allow 3, 5 and 2 days for a response.
 import ./samples { am, days, sample_school, sep }
 
+const sample_notices: List<Notice> = sample_school().letters
+
 fn mornings(pupil: Str, from: Int, to: Int) -> List<Absence> {
   List.filled_by(to - from + 1, i => Absence { pupil, half_day: am(from + i) })
 }
 
-fn Family.see(edit self, absences: [Absence], day: Int) {
-  @review(sample_school().letters, Set.of(absences), Set(), absences, sep(day))
+// Reviews the letters on this day. Unless the caller says otherwise, nothing waits and all that
+// counts is in the window.
+fn Family.see(
+  edit self,
+  absences: [Absence],
+  day: Int,
+  recent: [Absence]? = none,
+  waiting: [Absence] = [],
+  notices: [Notice] = sample_notices,
+) {
+  @review(Grounds {
+    notices,
+    counted: Set.of(absences),
+    waiting: Set.of(waiting),
+    recent: recent else absences,
+    today: sep(day),
+  })
 }
 
 // This year has no school days left, so each period ends as it's counted.
@@ -113,11 +130,11 @@ test "a correction cancels a draft, and one with a new number follows if it's st
 test "only a correction outranks waiting as the reason for canceling a draft" {
   (first, later) = (mornings("ana", 1, 2), mornings("ana", 20, 23))
   var family = written_to(first, [2])
-  family.review(sample_school().letters, Set.of(first + later), Set(), later, sep(23))
+  family.see(first + later, 23, recent: later)
 
   // The stage and the settings change too, and nobody is left at the threshold.
   (counted, why) = each((later[..], Lapse.waiting_again), (later[1..], Lapse.corrected))
-  family.review([], Set.of(counted), Set.of(later[3..]), [], sep(23))
+  family.see(counted, 23, recent: [], waiting: later[3..], notices: [])
   expect family.lapses() == [why]
 }
 
@@ -125,7 +142,7 @@ test "absences that leave the window cancel a draft, but don't touch a mailed le
   absences = mornings("ana", 1, 4)
   var family = written_to(absences, [4])
   family.see(absences, 8)
-  family.review(sample_school().letters, Set.of(absences), Set(), absences[1..], sep(15))
+  family.see(absences, 15, recent: absences[1..])
   expect family.lapses() == [:no_longer_due] and family.draft is none
   expect family.stage() == 1 and not family.mailed[0].is_flagged()
 }
@@ -137,11 +154,11 @@ test "new wording replaces a draft, and a shorter period doesn't apply to a mail
   notices[1].text = "New words."
 
   var family = written_to(absences, [4])
-  family.review(notices, Set.of(absences), Set(), absences, sep(7))
+  family.see(absences, 7, notices: notices)
   expect family.draft is none
 
   family.see(absences, 8)
-  family.review(notices, Set.of(absences), Set(), absences, sep(8))
+  family.see(absences, 8, notices: notices)
   expect family.lapses() == [:settings_changed] and family.draft?.notice == notices[1]
 }
 
@@ -167,13 +184,7 @@ test "a letter stands while one of the children that it names is still at the th
 test "withdrawing a letter takes back the sterner draft that followed it" {
   var family = written_to(mornings("ana", 1, 2), [2])
   later = mornings("ana", 20, 23)
-  family.review(
-    sample_school().letters,
-    Set.of(mornings("ana", 1, 2) + later),
-    Set(),
-    later,
-    sep(23),
-  )
+  family.see(mornings("ana", 1, 2) + later, 23, recent: later)
   expect family.draft?.stage == 2
 
   family.see(later, 24)

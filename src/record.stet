@@ -4,8 +4,8 @@ import time { Date }
 import ./absence { Absence }
 import ./attendance { Attendance }
 import ./call { Call, CallLog, Outcome }
-import ./counting { concerns, counts, is_open, waits }
-import ./family { Family }
+import ./counting { Absences, concerns, counts, is_open, waits }
+import ./family { Family, Grounds }
 import ./letter { Letter, LetterId, tally }
 import ./office { Office }
 import ./refusal { Refusal }
@@ -115,16 +115,26 @@ fn Record.titles_mailed(self, stage: Int) -> List<Text> {
 
 pub spec fn Record.family(self, household: Str) -> Family { @families.get(household) else Family() }
 
-// Whether every household's letters are right for all of the year's absences, and for its own in
-// the window that aren't waiting.
-pub spec fn Record.is_reviewed(self, office: Office) -> Bool {
-  counted = counting.counted_this_year(@attendance, office)
-  waiting = counting.still_waiting(@attendance, office)
-  recent = counting.in_window(counted.difference(waiting), office)
-  every id, _ in office.roster.households {
-    @family(id)
-      .is_up_to_date(office.school.letters, counted, waiting, recent.get(id) else [], office.today)
+fn grounds_for(household: Str, absences: Absences, office: Office) -> Grounds {
+  Grounds {
+    notices: office.school.letters,
+    counted: absences.counted,
+    waiting: absences.waiting,
+    recent: absences.recent.get(household) else [],
+    today: office.today,
   }
+}
+
+// What a household's letters have to be right for: all of the year's absences, and its own in the
+// window that aren't waiting. Claims use this to judge `grounds_for`, so it mustn't call that.
+spec fn Record.grounds(self, household: Str, office: Office) -> Grounds {
+  Absences { counted, waiting, recent } = counting.for_letters(@attendance, office)
+  notices = office.school.letters
+  Grounds { notices, counted, waiting, recent: recent.get(household) else [], today: office.today }
+}
+
+pub spec fn Record.is_reviewed(self, office: Office) -> Bool {
+  every id, _ in office.roster.households { @family(id).is_up_to_date(@grounds(id, office)) }
 }
 
 // Applies the school's thresholds: cancels, flags and drafts letters.
@@ -143,65 +153,39 @@ pub fn Record.review_letters(edit self, office: Office) {
   }
 
   // No draft is canceled without cause, or begun during a response period.
-  spec all = counting.counted_this_year(old @attendance, office)
-  spec held = counting.still_waiting(old @attendance, office)
-  spec window = counting.in_window(all.difference(held), office)
   claim every id: Text {
-    @family(id).follows(
-      (old self).family(id),
-      office.school.letters,
-      all,
-      held,
-      window.get(id) else [],
-      office.today,
-    )
+    @family(id).follows((old self).family(id), @grounds(id, office))
   }
 
   // No mailing is forgotten, and the attendance and the calls are left alone.
   claim every id: Text { @family(id).has_same_mailings((old self).family(id)) }
   claim identical(@attendance, old @attendance) and identical(@calls, old @calls)
 
-  counted = counting.counted_this_year(@attendance, office)
-  waiting = counting.still_waiting(@attendance, office)
-  recent = counting.in_window(counted.difference(waiting), office)
+  absences = counting.for_letters(@attendance, office)
   for id, _ in office.roster.households {
     invariant every done, _ in office.roster.households {
-      _rest.has(done)
-        or @family(done).is_up_to_date(
-          office.school.letters,
-          counted,
-          waiting,
-          recent.get(done) else [],
-          office.today,
-        )
+      _rest.has(done) or @family(done).is_up_to_date(@grounds(done, office))
     }
 
     invariant every other: Text {
       if _rest.has(other) {
         identical(@family(other), (old self).family(other))
       } else {
-        @family(other).follows(
-          (old self).family(other),
-          office.school.letters,
-          counted,
-          waiting,
-          recent.get(other) else [],
-          office.today,
-        )
+        @family(other).follows((old self).family(other), @grounds(other, office))
       }
     }
 
     invariant every other: Text { @family(other).has_same_mailings((old self).family(other)) }
 
     edit family = @families.get_or_insert(id, Family())
-    family.review(office.school.letters, counted, waiting, recent.get(id) else [], office.today)
+    family.review(grounds_for(id, absences, office))
   }
 
   @families.retain((_, family) => family.has_letters())
 
   // A child can only be at a threshold by having absences in the household's window.
   prove every id: Text, absence: Absence {
-    if tally(recent.get(id) else [], absence.pupil) > 0 { concerns(absence, id, office) }
+    if tally(absences.recent.get(id) else [], absence.pupil) > 0 { concerns(absence, id, office) }
   }
 }
 
