@@ -186,12 +186,10 @@ pub fn Family.review(edit self, grounds: Grounds) {
     grounds.counted.has(absence) and not grounds.waiting.has(absence)
   }
 
-  // No letter waits to be mailed over a day that has been excused, and a mailed one is flagged.
-  claim if @draft is some(draft) {
-    every absence in draft.cited { grounds.counted.has(absence) }
-  }
-
-  claim every mailed in @mailed { mailed.owns_up(grounds.counted) }
+  // This carries the rules. A family that's owed a letter has a draft, and none has a draft that it
+  // doesn't deserve, such as one over an excused day or during a response period. A mailed letter
+  // is flagged over each day that no longer counts, and no other.
+  claim @is_up_to_date(grounds)
 
   // What was mailed, and when, is never forgotten.
   claim @has_same_mailings(old self)
@@ -202,9 +200,6 @@ pub fn Family.review(edit self, grounds: Grounds) {
       @mailed[i].letter.stage == draft.stage - 1 and not @mailed[i].is_withdrawn()
     }
   }
-
-  // A family that's owed a letter has a draft, and no family has one that it doesn't deserve.
-  claim @is_up_to_date(grounds)
 
   // A draft is kept for as long as it's deserved. Otherwise it's put among the canceled ones.
   claim if old @draft is some(was) and not @deserves(was, grounds) {
@@ -217,8 +212,7 @@ pub fn Family.review(edit self, grounds: Grounds) {
     @canceled == old @canceled and (old @draft is none or @draft == old @draft)
   }
 
-  // No letter waits to be mailed during a response period, and a new one leaves out no child.
-  claim @draft is none or @has_had_time(grounds.today)
+  // A new draft leaves out no child.
   claim if @draft is some(draft) and @draft != old @draft { cites_all(draft, grounds.recent) }
 
   @mailed = @mailed.map(mailed => mailed.reviewed(grounds.counted))
