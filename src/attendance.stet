@@ -160,7 +160,7 @@ pub fn Attendance.set_mark(edit self, pupil: Str, half_day: HalfDay, mark: Mark)
   @marks.get_or_insert(pupil, Map())[half_day] = mark
 }
 
-// Takes back a mark that was entered by mistake. Its sign-ins and notes wait for the next one.
+// Takes back a mark that was entered by mistake. Its sign-ins and notes are kept for the next one.
 pub fn Attendance.void_mark(edit self, pupil: Str, half_day: HalfDay) {
   claim @mark(pupil, half_day) is none
   claim every other: Text, when: HalfDay {

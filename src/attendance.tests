@@ -18,7 +18,7 @@ fn ana_absent(half_days: [HalfDay]) -> Attendance {
   attendance
 }
 
-test "a sign-in and a note wait for the register" {
+test "a sign-in and a note are kept until the register comes" {
   var attendance = Attendance()
   attendance.sign_in("ana", am(2))
   attendance.add_note("ben", note(2, 2, :excused))

@@ -164,7 +164,7 @@ pub spec fn Family.is_up_to_date(self, grounds: Grounds) -> Bool {
     and if @draft is some(draft) { @deserves(draft, grounds) } else { not @is_owed_letter(grounds) }
 }
 
-// A draft that's still deserved is kept, and a new one waits for every response period.
+// A draft that's still deserved is kept, and no new one is begun during a response period.
 pub spec fn Family.follows(self, before: Family, grounds: Grounds) -> Bool {
   @draft == before.draft
     or (not (before.draft is some(was) and @deserves(was, grounds))

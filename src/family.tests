@@ -49,7 +49,7 @@ test "one letter names the children who have reached the threshold, each by thei
   expect family.draft?.cited == mornings("ana", 2, 3) + mornings("eve", 2, 3)
 }
 
-test "however many absences there are, each letter waits for the one before it" {
+test "however many absences there are, a letter only follows the last one's response period" {
   absences = mornings("ana", 1, 9)
   var family = Family()
   family.see(absences, 9)

@@ -11,7 +11,7 @@ pub data FollowUp {
   oldest: HalfDay,
 }
 
-spec fn needs_call(absence: Absence, household: Str, record: Record, office: Office) -> Bool {
+spec fn needs_follow_up(absence: Absence, household: Str, record: Record, office: Office) -> Bool {
   counting.is_open(absence, household, record.attendance, office)
     and absence.half_day.date < office.today
     and every call in record.calls.to(household) {
@@ -21,14 +21,14 @@ spec fn needs_call(absence: Absence, household: Str, record: Record, office: Off
 
 spec fn FollowUp.is_true(self, record: Record, office: Office) -> Bool {
   @absences.size > 0
-    and every absence in @absences { needs_call(absence, @household, record, office) }
+    and every absence in @absences { needs_follow_up(absence, @household, record, office) }
 }
 
 // The household with the oldest half day comes first, and ties go in the roster's order.
 pub fn list(record: Record, office: Office) -> List<FollowUp> {
   // No absence drops off the list until its household has been reached about that very half day.
   claim every household: Text, absence: Absence {
-    if needs_call(absence, household, record, office) {
+    if needs_follow_up(absence, household, record, office) {
       any row in result { row.household == household and row.absences.has(absence) }
     }
   }
@@ -40,7 +40,7 @@ pub fn list(record: Record, office: Office) -> List<FollowUp> {
   var rows = List<FollowUp>()
   for household, _ in office.roster.households {
     invariant every done: Text, absence: Absence {
-      if needs_call(absence, done, record, office) and not _rest.has(done) {
+      if needs_follow_up(absence, done, record, office) and not _rest.has(done) {
         any row in rows { row.household == done and row.absences.has(absence) }
       }
     }

@@ -407,7 +407,7 @@ test "voiding a register makes it missing again, and corrects the letters that c
   })
 }
 
-test "a void mark stops the call and withdraws the letter, and its sign-in waits for a new mark"
+test "a void mark stops the call and withdraws the letter, and its sign-in is kept for a new mark"
     with scenarios {
   in_school(() => {
     marks = read_file("1A.csv") else panic("the register was written")

@@ -109,7 +109,7 @@ pub fn Facts.unexplained(self, home: Str) -> List<Slot> {
   @window(home).filter(slot => @status(slot) == :unexplained)
 }
 
-pub fn Facts.needs_call(self, child: Child) -> Bool {
+pub fn Facts.is_unaccounted_for(self, child: Child) -> Bool {
   morning = (child, @today, Session.am)
   afternoon = (child, @today, Session.pm)
   has_turned_up = @sign_ins.has(afternoon) or @marks.get(afternoon) is some(:present | :late)
@@ -144,7 +144,7 @@ pub fn Paper.stands(self) -> Bool {
   Child.all.any(child => is_over(child, @cited.filter(slot => not @wrong.has(slot)), @rule))
 }
 
-pub fn Paper.needs_call(self) -> Bool { not @wrong.all(slot => @told.has(slot)) }
+pub fn Paper.is_flagged(self) -> Bool { not @wrong.all(slot => @told.has(slot)) }
 
 pub data Ring { day: Int, was_answered: Bool, about: List<Slot> }
 
@@ -197,17 +197,17 @@ pub fn Home.mail(edit self, number: Int, day: Int, facts: Facts) -> Bool {
 
 pub fn Home.review(edit self, facts: Facts) {
   for edit paper in @mailed {
-    if paper.stands() or paper.needs_call() {
+    if paper.stands() or paper.is_flagged() {
       paper.wrong = paper.cited.filter(slot => not facts.counts(slot))
     }
   }
 
   recent = facts.window(@id).filter(slot => facts.counts(slot) and not facts.waits(slot))
   next = @stage() + 1
-  is_waiting = @mailed.any(paper => facts.today <= paper.respond_by)
+  is_period_running = @mailed.any(paper => facts.today <= paper.respond_by)
   if @draft is some(paper) {
     if paper.stage == next
-        and not is_waiting
+        and not is_period_running
         and facts.rules.get(next - 1) == paper.rule
         and not paper.cited.any(slot => facts.waits(slot))
         and paper.cited.all(slot => facts.counts(slot) and is_over(slot.0, recent, paper.rule)) {
@@ -220,7 +220,7 @@ pub fn Home.review(edit self, facts: Facts) {
 
   rule = facts.rules.get(next - 1) else return
   cited = recent.filter(slot => is_over(slot.0, recent, rule))
-  if cited.size > 0 and not is_waiting {
+  if cited.size > 0 and not is_period_running {
     @draft = Paper { number: @mailed.size + @canceled_on.size + 1, stage: next, rule, cited }
   }
 }

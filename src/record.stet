@@ -1,4 +1,5 @@
-// Everything that's remembered from one run to the next.
+// Everything that's remembered from one run to the next, and the ways that it's kept up to date.
+// counting.stet says when an absence counts, and mailing.stet records a mailing.
 import json { Json }
 import time { Date }
 import ./absence { Absence }
@@ -189,7 +190,7 @@ pub fn Record.review_letters(edit self, office: Office) {
   }
 }
 
-// A letter that's waiting or has been mailed. A canceled one is refused.
+// The draft or the mailed letter with this id. A canceled one is refused.
 pub fn Record.letter(self, id: LetterId) -> Letter {
   family = @families.get(id.household) else fail no_such_letter(id)
   if family.draft is some(draft) and draft.number == id.number { return draft }

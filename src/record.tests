@@ -271,7 +271,7 @@ fn Trial.perform(edit self, step: Step) {
     :mail_on(child, number, ago) => @mail_on(child, number, @facts.today - ago)
     :tell_all => for edit home in @homes {
       for edit paper in home.mailed {
-        if not paper.needs_call() { continue }
+        if not paper.is_flagged() { continue }
         paper.told = paper.wrong
         @record.mark_told(id_of(home.id, paper))
       }
@@ -316,7 +316,7 @@ fn Trial.compare_record(self) {
       expect family.mailed[i].sent_on == paper.mailed_on.map(sep)
       expect family.mailed[i].respond_by() == sep(paper.respond_by)
       expect family.mailed[i].corrected == paper.wrong.map(absence_at)
-      expect family.mailed[i].is_flagged() == paper.needs_call()
+      expect family.mailed[i].is_flagged() == paper.is_flagged()
     }
   }
 }
@@ -328,7 +328,7 @@ fn Trial.morning(edit self, before: Trial) {
   printed = report.morning(@record, @office, before.record.attendance)
 
   expect rows_under(printed, "Missing registers") == missing_rows(@facts)
-  expect rows_under(printed, "Unaccounted for").sorted() == call_rows(@facts, @homes)
+  expect rows_under(printed, "Unaccounted for").sorted() == todays_rows(@facts, @homes)
   expect rows_under(printed, "Earlier absences") == follow_up_rows(@facts, @homes)
   expect rows_under(printed, "Corrections made") == correction_rows(before.facts, @facts)
 
@@ -339,7 +339,7 @@ fn Trial.morning(edit self, before: Trial) {
     }
 
     for paper in home.mailed {
-      if paper.needs_call() { flagged.push(("{home.id}-{paper.number}", paper.stands())) }
+      if paper.is_flagged() { flagged.push(("{home.id}-{paper.number}", paper.stands())) }
     }
 
     if home.draft is some(paper) { drafts.push("{home.id}-{paper.number}") }
@@ -409,10 +409,11 @@ fn missing_rows(facts: Facts) -> Rows {
   rows
 }
 
-fn call_rows(facts: Facts, homes: [Home]) -> Rows {
+fn todays_rows(facts: Facts, homes: [Home]) -> Rows {
   var rows = Rows()
   for home in homes {
-    children = Child.all.filter(child => facts.homes[child] == home.id and facts.needs_call(child))
+    children =
+      Child.all.filter(child => facts.homes[child] == home.id and facts.is_unaccounted_for(child))
     listed = slots([facts.today])
       .filter(slot => children.has(slot.0) and facts.status(slot) == :unexplained)
     if not children.is_empty() { rows.push(home_row(home, labels(children), listed)) }

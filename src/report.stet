@@ -23,7 +23,7 @@ pub fn morning(record: Record, office: Office, before: Attendance) -> Text {
   closed = if office.school.calendar.is_school_day(office.today) { "" } else { " (no school)" }
   var sections: List<Text> = ["Attendance on {office.today}{closed}\n"]
   sections.push(section("Missing registers", gap_rows(record, office)))
-  sections.push(section("Unaccounted for today, by household to call", call_rows(record, office)))
+  sections.push(section("Unaccounted for today, by household to call", todays_rows(record, office)))
   sections.push(
     section("Earlier absences to follow up, by household to call", follow_up_rows(record, office))
   )
@@ -46,15 +46,15 @@ fn shortfall(gap: roll_call.Gap, office: Office) -> Text {
   "no mark for {gap.unmarked.map(id => office.roster.pupil(id).label()).join(", ")}"
 }
 
-fn call_rows(record: Record, office: Office) -> Rows {
+fn todays_rows(record: Record, office: Office) -> Rows {
   pupils = office.roster.pupils.values()
   var rows = Rows()
-  for id, children in roll_call.calls(
+  for id, children in roll_call.todays_list(
     record.attendance, office.school.calendar, pupils, office.today,
   ) {
     absences =
       roll_call.unexplained_today(record.attendance, office.school.calendar, children, office.today)
-    rows.push(call_row(record, office, id, children.map(child => child.label()), absences))
+    rows.push(household_row(record, office, id, children.map(child => child.label()), absences))
   }
 
   rows
@@ -67,11 +67,11 @@ fn follow_up_rows(record: Record, office: Office) -> Rows {
       "{child}: {amount(absences)} since {absences[0].half_day.date}"
     })
 
-    call_row(record, office, row.household, children, row.absences)
+    household_row(record, office, row.household, children, row.absences)
   })
 }
 
-fn call_row(
+fn household_row(
   record: Record,
   office: Office,
   id: Str,

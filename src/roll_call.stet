@@ -153,14 +153,14 @@ spec fn is_absent_without_word(attendance: Attendance, pupil: Pupil, half_day: H
   attendance.was_away(pupil.id, half_day) and attendance.word_from_home(pupil.id, half_day) == :void
 }
 
-// The children to ask about, under the id of the household to call.
-pub fn calls(
+// The children who are unaccounted for today, under the id of the household to call.
+pub fn todays_list(
   attendance: Attendance,
   calendar: Calendar,
   pupils: [Pupil],
   today: Date,
 ) -> Map<Text, List<Pupil>> {
-  // No child who is unaccounted for is left off their household's call.
+  // No child who is unaccounted for is left off their household's row.
   claim every pupil in pupils {
     if is_unaccounted_for(attendance, calendar, pupil, today) {
       result.get(pupil.household) is some(children) and children.has(pupil)
@@ -174,7 +174,7 @@ pub fn calls(
     }
   }
 
-  // A call is about at least one child, and only about the school's own.
+  // A row has at least one child, and only the school's own.
   claim every _, children in result {
     children.size > 0 and every child in children { pupils.has(child) }
   }

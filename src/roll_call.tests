@@ -2,8 +2,8 @@ import ./attendance { Decision, Mark, Note }
 import ./calendar { Session }
 import ./samples { am, days, pm, sample_roster, sample_school, sep }
 
-fn called(attendance: Attendance) -> List<Text> {
-  calls(attendance, sample_school().calendar, sample_roster().pupils.values(), sep(3))
+fn listed(attendance: Attendance) -> List<Text> {
+  todays_list(attendance, sample_school().calendar, sample_roster().pupils.values(), sep(3))
     .map((household, children) => "{household}: {children.map(child => child.id).join(" ")}")
 }
 
@@ -21,36 +21,36 @@ fn note(decision: Decision, session: Session?) -> Note {
 test "siblings share one call, and yesterday's absence gets none" {
   var attendance = Attendance()
   attendance.set_mark("cy", pm(2), :absent)
-  expect called(attendance).is_empty()
+  expect listed(attendance).is_empty()
 
   for pupil in ["cy", "ben", "ana"] { attendance.set_mark(pupil, am(3), :absent) }
-  expect called(attendance) == ["H1: ana ben", "H2: cy"]
+  expect listed(attendance) == ["H1: ana ben", "H2: cy"]
 }
 
 test "a child who has turned up since is accounted for" {
-  expect called(ana_marked(:absent, :present)).is_empty()
+  expect listed(ana_marked(:absent, :present)).is_empty()
 
   var attendance = ana_marked(:absent, none)
   attendance.sign_in("ana", each(am(3), pm(3)))
-  expect called(attendance).is_empty()
+  expect listed(attendance).is_empty()
 }
 
 test "a child who came in the morning and is gone in the afternoon is called about" {
   var attendance = ana_marked(each(Mark.all), :absent)
   attendance.sign_in("ana", am(3))
-  expect called(attendance) == ["H1: ana"]
+  expect listed(attendance) == ["H1: ana"]
 }
 
 test "any word from home about the absence saves the call" {
   var attendance = ana_marked(:absent, none)
   attendance.add_note("ana", note(each(:excused, :unexcused), none))
-  expect called(attendance).is_empty()
+  expect listed(attendance).is_empty()
 }
 
 test "a note for one half of the day doesn't account for the other" {
   var attendance = ana_marked(:absent, :absent)
   attendance.add_note("ana", note(:excused, each(Session.all)))
-  expect called(attendance) == ["H1: ana"]
+  expect listed(attendance) == ["H1: ana"]
 }
 
 test "a missing register is told apart from one that leaves a child out" {
