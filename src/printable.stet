@@ -1,10 +1,10 @@
 // Makes the text of a cell or a setting fit to print, on paper or in a terminal.
 
 // For text that belongs on one line. Each line break becomes a space.
-pub fn line(text: Str) -> Text { cleaned(text, ' ') }
+pub fn on_one_line(text: Str) -> Text { cleaned(text, ' ') }
 
 // For text that keeps its line breaks. Each becomes a line feed.
-pub fn lines(text: Str) -> Text { cleaned(text, '\n') }
+pub fn with_line_breaks(text: Str) -> Text { cleaned(text, '\n') }
 
 fn cleaned(text: Str, line_break: Char) -> Text {
   // A report can have a million cells, and nearly all are plain.

@@ -242,12 +242,12 @@ pub fn history(record: Record, office: Office, pupil: Pupil) -> Text {
 }
 
 // Other people's text is only shown by way of `line` and `section`, which make it fit to print.
-fn line(text: Str) -> Text { "{printable.line(text)}\n" }
+fn line(text: Str) -> Text { "{printable.on_one_line(text)}\n" }
 
 fn section(title: Str, take rows: Rows) -> Text {
   if rows.is_empty() { return line("{title}: none") }
   for edit row in rows {
-    for edit cell in row { cell = printable.line(cell) }
+    for edit cell in row { cell = printable.on_one_line(cell) }
   }
 
   line("{title}:") + unicode.format_table(rows, []).lines().map(row => "  {row}\n").join("")
