@@ -1,8 +1,6 @@
 // When an absence counts, when it waits, and when it's in the window.
 //
-// The spec functions state those rules, and the code below them is proved to follow them. An
-// absence goes toward a letter's threshold if it counts, doesn't wait, is in the window and
-// concerns the household.
+// The spec functions state those rules, and the code below them is proved to follow them.
 import time { Date }
 import ./absence { Absence }
 import ./attendance { Attendance, Status }
@@ -47,6 +45,19 @@ pub spec fn concerns(absence: Absence, household: Str, office: Office) -> Bool {
     and pupil.is_enrolled_on(office.today)
 }
 
+// Whether it helps to bring this household its next letter.
+spec fn goes_toward_threshold(
+  absence: Absence,
+  household: Str,
+  attendance: Attendance,
+  office: Office,
+) -> Bool {
+  counts(absence, attendance, office)
+    and not waits(absence, attendance, office)
+    and is_in_window(absence, office)
+    and concerns(absence, household, office)
+}
+
 // Whether it's something to ask this household about in a call.
 pub spec fn is_open(
   absence: Absence,
@@ -67,6 +78,17 @@ pub data Absences {
 }
 
 pub fn for_letters(attendance: Attendance, office: Office) -> Absences {
+  // The claims about a review call this too, so these have to say all that it gives.
+  claim every absence: Absence {
+    result.counted.has(absence) == counts(absence, attendance, office)
+      and result.waiting.has(absence) == waits(absence, attendance, office)
+  }
+
+  claim every household: Text, absence: Absence {
+    (result.recent.get(household) else []).count_of(absence)
+      == if goes_toward_threshold(absence, household, attendance, office) { 1 } else { 0 }
+  }
+
   counted = counted_this_year(attendance, office)
   waiting = still_waiting(attendance, office)
   recent = in_window(counted.difference(waiting), office)
