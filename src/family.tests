@@ -97,7 +97,7 @@ test "a saved family that skips a stage or a response period can't be read" {
   expect json.try_decode<Family>(saved.replace("2024-09-14", "2024-09-13")) is none
 }
 
-test "nor can one whose letter cites too little, or whose draft has an earlier letter's number" {
+test "a saved family can't be read if a letter cites too little, or its draft reuses a number" {
   var family = written_to(mornings("ana", 1, 4), [4])
   family.see(mornings("ana", 1, 4), 8)
   saved = json.encode(family)

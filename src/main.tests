@@ -900,11 +900,12 @@ test "whatever any cell or setting holds, every command prints it as its plain t
   in_school(() => expect_printed_plainly(pieces))
 }
 
-test "and for tabs on both sides of a line break" with scenarios {
+test "a cell with tabs on both sides of a line break prints as its plain text" with scenarios {
   in_school(() => expect_printed_plainly([:tab, :lf, :tab]))
 }
 
-test "so it is for each kind of character by itself" with scenarios {
+test "each kind of character, by itself in a cell or a setting, prints as its plain text"
+    with scenarios {
   in_school(() => expect_printed_plainly([each(Piece.all)]))
 }
 
@@ -1170,8 +1171,7 @@ test "the record isn't used with a roster or a year that leaves part of it out" 
   })
 }
 
-test "a pupil with only a sign-in or a note can't be dropped from the roster either"
-    with scenarios {
+test "a pupil with only a sign-in or a note can't be dropped from the roster" with scenarios {
   in_school(() => {
     (file, pupil) = each(("late.csv", "cy"), ("note.csv", "ana"))
     _ = output(2, "morning {file}")
@@ -1184,7 +1184,8 @@ test "a pupil with only a sign-in or a note can't be dropped from the roster eit
   })
 }
 
-test "nor can one who is only named in a letter, even a canceled or withdrawn one" with scenarios {
+test "a pupil who is only named in a canceled or withdrawn letter can't be dropped from the roster"
+    with scenarios {
   in_school(() => {
     miss_first_week()
     is_mailed = each(false, true)

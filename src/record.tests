@@ -508,7 +508,11 @@ test "the record and the report match a plain model" (head: Head, steps: List<St
   _ = play(climb[..head] + steps)
 }
 
-test "so do they when families have time to explain" (days: Few, head: Head, steps: List<Step>) {
+test "the program matches the model when families have time to explain" (
+  days: Few,
+  head: Head,
+  steps: List<Step>,
+) {
   set_time_limit(120s)
   start: List<Step> = [:edit_files(:set_time_to_explain(days))]
   _ = play(start + climb[..head] + steps)
@@ -523,7 +527,9 @@ type PhoneStep =
   | void_call(Child)
   | move_house(Child)
 
-test "and when the office is often on the phone" (steps: List<PhoneStep>) {
+test "the program matches the model when the office is often on the phone" (
+  steps: List<PhoneStep>,
+) {
   set_time_limit(120s)
   var week: List<Step> = [:stay_home(:cy), :stay_home(:ana)]
   for step in steps {
@@ -552,7 +558,10 @@ type MailStep =
 
 type LetterNumber = Int where 1 <= it <= 4
 
-test "and when mailing dates are often put right" (head: Head, steps: List<MailStep>) {
+test "the program matches the model when mailing dates are often put right" (
+  head: Head,
+  steps: List<MailStep>,
+) {
   set_time_limit(120s)
   var weeks = copy climb[..head]
   for step in steps {
@@ -569,14 +578,14 @@ test "and when mailing dates are often put right" (head: Head, steps: List<MailS
   _ = play(weeks)
 }
 
-test "and whichever letter is given whichever date" {
+test "the program matches the model whichever letter is given whichever mailing date" {
   set_time_limit(120s)
   steps: List<Step> = [:mail_on(:ana, each(1, 2, 3), each(-1..13)), :wait(0)]
   _ = play(climb[..each(1..8)] + steps)
 }
 
 // A letter cites its children in the roster's order, so its last day may be anywhere in the list.
-test "even if it's about two children, or its last day has been excused" {
+test "mailing dates match the model for a letter about two children, even with its last day excused" {
   (first, second) = each((Child.ana, Child.ben), (Child.ben, Child.ana))
   excuse = NoteRow { child: second, ago: 0, more: 0, session: none, decision: :excused }
   _ = play([
@@ -593,7 +602,7 @@ test "even if it's about two children, or its last day has been excused" {
 }
 
 // Generated steps seldom pile up on one child's day, which is what decides a call.
-test "so does the call list, whatever comes in about a child today" {
+test "today's list matches the model whatever comes in about a child today" {
   marks: List<Entry> = [:blank, :marked(:present), :marked(:late), :marked(:absent)]
   times: List<Time?> = [none, :morning, :late_morning, :afternoon, :late_afternoon]
   _ = play([
@@ -616,7 +625,7 @@ test "so does the call list, whatever comes in about a child today" {
   ])
 }
 
-test "and whichever of today's marks is taken back" {
+test "today's list matches the model whichever of today's marks is taken back" {
   _ = play([
     :wait(1),
     :afternoon,
