@@ -3,45 +3,15 @@ import json
 import server/scenarios {
   CommandResult, check_all_or_nothing, check_concurrent, read_file, run_command, write_file,
 }
+import ./commands/helpers {
+  before_the_holiday, class_of_two_csv, december_20, edit_record, example_households_csv,
+  example_pupils_csv, example_registers_csv, example_school_json, expect_refused, follow_ups,
+  holiday_school_json, in_school, january_6, mail_and_excuse, miss_first_week, miss_two_days, on,
+  output, saved_record, write_registers,
+}
 import ./samples {
   ditto_reason, households_csv, note_headings, pupils_csv, register_headings, school_json,
   school_json_with, sep, sign_in_headings,
-}
-
-// On the first Monday, class 1A's registers have Ana absent all day, and Cy until she signs in.
-fn in_school(settings: [Str] = [], scene: fn()) {
-  scenarios.run(main, autostart: false, settings: settings, () => {
-    write_file("school.json", school_json)
-    write_file("households.csv", households_csv)
-    write_file("pupils.csv", pupils_csv)
-    write_file(
-      "1A.csv",
-      register_headings + """
-        2024-09-02,am,1A,ana,absent
-        2024-09-02,pm,1A,ana,absent
-        2024-09-02,am,1A,cy,absent
-        """,
-    )
-    write_file("3B.csv", register_headings + "2024-09-02,am,3B,ben,absent")
-    write_file("late.csv", sign_in_headings + "2024-09-02,cy,09:20")
-    write_file("note.csv", note_headings + "ana,2024-09-02,,,excused,flu")
-    scene()
-  })
-}
-
-fn on(day: Int, arguments: Str) -> Text { "--today {sep(day)} {arguments}" }
-
-fn output(day: Int, arguments: Str) -> Text {
-  result = run_command(on(day, arguments))
-  expect result.stderr == "" and result.exit_code == 0
-  result.stdout
-}
-
-fn expect_refused(day: Int, arguments: Str, reason: Str) {
-  before = read_file("record.json")
-  expect run_command(on(day, arguments))
-    == CommandResult { exit_code: 1, stderr: "absences: {reason}\n" }
-  expect read_file("record.json") == before
 }
 
 test "the morning's report builds on what earlier runs saved" with scenarios {
@@ -199,28 +169,6 @@ test "more time to explain stops a draft from printing, and leaves a mailed lett
   })
 }
 
-// The school is shut from December 23 to January 3, and Ana has missed the week before.
-fn before_the_holiday() {
-  write_file("school.json", holiday_school_json)
-  var rows: Text = register_headings
-  for day in 16..=20 {
-    rows += "2024-12-{day},am,1A,ana,absent\n2024-12-{day},pm,1A,ana,absent\n"
-  }
-
-  write_file("week.csv", rows)
-  _ = output(december_20, "morning week.csv")
-}
-
-const holiday_school_json = school_json
-  .replace("2024-12-20", "2025-06-13")
-  .replace("2024-09-13", "2024-12-23")
-  .replace("2024-09-16", "2025-01-03")
-  .replace(`"response_days": 3`, `"response_days": 10`)
-  .replace(`"window_days": 10`, `"window_days": 30`)
-
-const december_20 = 111
-const january_6 = 128
-
 test "a period that would end in a holiday runs through the next school day" with scenarios {
   in_school(() => {
     before_the_holiday()
@@ -243,8 +191,7 @@ test "a mailing that an older version recorded keeps its date" with scenarios {
   in_school(() => {
     before_the_holiday()
     _ = output(december_20, "sent H1-1")
-    saved = read_file("record.json") else panic("the record was saved")
-    write_file("record.json", saved.replace(`"extra_days":7,`, ""))
+    edit_record(`"extra_days":7,`, "")
 
     expect output(december_20 + 10, "morning").ends_with("Letters to mail: none\n")
     expect output(december_20 + 10, "household H1")
@@ -299,8 +246,7 @@ test "an older record, with one letter mailed under two titles, can go on with e
     _ = output(2, "morning 1A.csv more.csv")
     _ = output(2, "sent H1-1 H2-1")
 
-    saved = read_file("record.json") else panic("the record was saved")
-    (start, some(rest)) = saved.cut_text("Reminder") else panic("a reminder was mailed")
+    (start, some(rest)) = saved_record().cut_text("Reminder") else panic("a reminder was mailed")
     write_file("record.json", "{start}Remindr{rest}")
     write_file("school.json", school_json.replace("Reminder", each("Remindr", "Reminder")))
     expect output(9, "morning").ends_with("Letters to mail: none\n")
@@ -315,8 +261,7 @@ test "a record that was edited by hand can't hurry the sterner letter" with scen
     _ = output(2, "sent H1-1")
     expect output(6, "morning more.csv").contains("H1-2  Warning")
 
-    saved = read_file("record.json") else panic("the record was saved")
-    write_file("record.json", saved.replace(`"sent_on":"2024-09-02"`, `"sent_on":"2024-09-03"`))
+    edit_record(`"sent_on":"2024-09-02"`, `"sent_on":"2024-09-03"`)
     expect_refused(
       6,
       each("print", "sent H1-2"),
@@ -444,21 +389,6 @@ test "a canceled or unknown letter can't be sent" with scenarios {
   })
 }
 
-// The registers of a class of two, who both have this mark all day.
-fn write_registers(days: [Int], mark: Str) {
-  var rows: Text = register_headings
-  for day in days {
-    for row in ["am,1A,101", "am,1A,102", "pm,1A,101", "pm,1A,102"] {
-      rows += "{sep(day)},{row},{mark}\n"
-    }
-  }
-
-  write_file("registers.csv", rows)
-}
-
-const class_of_two_csv =
-  "pupil,name,household,class,from,to\n101,Ana Diaz,H1,1A,,\n102,Cy Okafor,H2,1A,,"
-
 test "a mailing can be recorded late, and its date put right" with scenarios {
   in_school(() => {
     write_file("school.json", example_school_json.replace(`"half_days": 10`, `"half_days": 6`))
@@ -503,14 +433,6 @@ test "a mailing can be recorded late, and its date put right" with scenarios {
   })
 }
 
-// In the example school, both children miss the first week. H1-1 and H2-1 are drafted on the 9th.
-fn miss_first_week() {
-  write_file("school.json", example_school_json)
-  write_file("pupils.csv", class_of_two_csv)
-  write_registers([3, 4, 5, 6, 9], "absent")
-  _ = output(9, "morning registers.csv")
-}
-
 test "a mistyped month can't bring the warning on the day of the reminder" with scenarios {
   in_school(() => {
     miss_first_week()
@@ -535,8 +457,7 @@ test "a record with a letter dated before its absences opens, and can be put rig
   in_school(() => {
     miss_first_week()
     _ = output(9, "sent H1-1")
-    saved = read_file("record.json") else panic("the record was saved")
-    write_file("record.json", saved.replace(`"sent_on":"2024-09-09"`, `"sent_on":"2024-08-09"`))
+    edit_record(`"sent_on":"2024-09-09"`, `"sent_on":"2024-08-09"`)
 
     expect output(9, "household H1").contains("mailed on 2024-08-09")
     expect output(9, "morning").contains("H1-2  Attendance warning")
@@ -548,13 +469,6 @@ test "a record with a letter dated before its absences opens, and can be put rig
     _ = output(9, "sent --on 2024-09-09 H1-1")
     expect output(9, "morning").contains("not to be mailed:\n  H1-2  Attendance warning")
   })
-}
-
-// Ana has missed enough for a warning, and the reminder, H1-1, is still to be mailed.
-fn miss_two_days() {
-  marks = ["am", "pm"].map(session => "2024-09-03,{session},1A,ana,absent")
-  write_file("more.csv", register_headings + marks.join("\n"))
-  _ = output(3, "morning 1A.csv more.csv")
 }
 
 test "any date from the last absence to today will do, and is today's update, which drafts nothing"
@@ -610,7 +524,7 @@ test "a new date leaves all the rest of the record alone, corrections and calls 
     mail_and_excuse()
     _ = output(3, each("morning", "told H1-1"))
 
-    saved = read_file("record.json") else panic("the record was saved")
+    saved = saved_record()
     _ = output(3, "sent --on 2024-09-03 H1-1")
     expect read_file("record.json")
       == saved.replace(`"sent_on":"2024-09-02"`, `"sent_on":"2024-09-03"`)
@@ -695,8 +609,7 @@ test "plain `sent` keeps even a date that's too early, but won't give one" with 
   in_school(() => {
     miss_first_week()
     _ = output(9, "sent H1-1")
-    saved = read_file("record.json") else panic("the record was saved")
-    write_file("record.json", saved.replace(`_on":"2024-09-09"`, `_on":"2024-09-06"`))
+    edit_record(`_on":"2024-09-09"`, `_on":"2024-09-06"`)
 
     expect output(6, "sent H1-1") == "H1-1: mailed on 2024-09-06, response due by 2024-09-16\n"
     expect_refused(
@@ -1067,7 +980,7 @@ test "in any order, a run's registers are refused if they disagree, and otherwis
     }
 
     _ = output(2, "morning 1A.csv")
-    saved = read_file("record.json") else panic("the record was saved")
+    saved = saved_record()
     for order in ["a b c", "a c b", "b a c", "b c a", "c a b", "c b a a"] {
       write_file("record.json", saved)
       files = order.words().map(name => "{name}.csv").join(" ")
@@ -1299,13 +1212,6 @@ test "a call keeps its household and its children on the roster, until it's take
   })
 }
 
-fn follow_ups(day: Int, files: Str = "") -> List<Text> {
-  printed = output(day, "morning {files}")
-  section = printed.split_text("\n\n").first_where(part => part.starts_with("Earlier absences"))
-    else panic("the report has every section")
-  section.lines()[1..].map(line => "{line.trim()}")
-}
-
 test "an absence is followed up until the family is reached about that very half day"
     with scenarios {
   in_school(() => {
@@ -1376,11 +1282,6 @@ test "a sibling who has turned up has no bearing on today's row" with scenarios 
     expect output(2, "morning 3B.csv more.csv").contains("555-0101  Ana Diaz (ana)  reached\n")
   })
 }
-
-const example_school_json: Str = embed "../example/school.json"
-const example_households_csv: Str = embed "../example/households.csv"
-const example_pupils_csv: Str = embed "../example/pupils.csv"
-const example_registers_csv: Str = embed "../example/inbox/registers.csv"
 
 test "the example school's first week, with two days to explain" with scenarios {
   in_school(() => {
@@ -1771,12 +1672,6 @@ test "a run whose output is lost says so, and has still saved its work" with sce
     expect process.wait_for_exit(1m) == 3
     expect output(2, "morning").contains("H1-1  Reminder")
   })
-}
-
-// Leaves letter H1-1 flagged, so that `told` has something to save.
-fn mail_and_excuse() {
-  _ = output(2, "sent H1-1")
-  _ = output(2, "morning note.csv")
 }
 
 table Concurrent | arguments: Str {

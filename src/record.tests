@@ -11,8 +11,8 @@ import ./report
 import ./roster { Roster }
 import ./school { School }
 import ./samples {
-  clock, households_csv, note_headings, office_on, pupils_csv, reasons, register_headings, sep,
-  sign_in_headings,
+  clock, households_csv, lines_under, note_headings, office_on, pupils_csv, reasons,
+  register_headings, sep, sign_in_headings,
 }
 
 type DaysAgo = Int where -1 <= it <= 12
@@ -375,9 +375,7 @@ type Rows = List<List<Text>>
 
 // The cells of one of the report's tables, which have two or more spaces between them.
 fn rows_under(printed: Str, heading: Str) -> Rows {
-  section = printed.split_text("\n\n").first_where(part => part.starts_with(heading))
-    else panic("the report has every section")
-  section.lines()[1..].map(
+  lines_under(printed, heading).map(
     line => line.split_text("  ").filter(cell => not cell.is_blank()).map(cell => "{cell.trim()}")
   )
 }

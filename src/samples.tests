@@ -1,4 +1,4 @@
-// Values that the tests share. September 2, 2024 is a Monday.
+// Values and helpers that all the tests share. September 2, 2024 is a Monday.
 import time { Date, TimeOfDay }
 import ./calendar { HalfDay, Span }
 import ./office { Office }
@@ -80,3 +80,10 @@ pub const note_headings = "pupil,from,to,session,decision,reason\n"
 
 pub const ditto_reason =
   `a lone " here runs this line into the next ones. If it's a ditto mark, write the value out`
+
+// The rows of one of the report's sections.
+pub fn lines_under(printed: Str, heading: Str) -> List<Text> {
+  section = printed.split_text("\n\n").first_where(part => part.starts_with(heading))
+    else panic("the report has every section")
+  section.lines()[1..].map(line => "{line.trim()}")
+}
