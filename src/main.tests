@@ -3,14 +3,15 @@ import json
 import server/scenarios {
   CommandResult, check_all_or_nothing, check_concurrent, read_file, run_command, write_file,
 }
+import ./calendar { HalfDay, Session }
 import ./commands/helpers {
-  before_the_holiday, class_of_two_csv, december_20, edit_record, example_households_csv,
-  example_pupils_csv, example_registers_csv, example_school_json, expect_refused, follow_ups,
-  holiday_school_json, in_school, january_6, mail_and_excuse, miss_first_week, miss_two_days, on,
-  output, saved_record, write_registers,
+  all_day, before_the_holiday, class_of_two, class_of_two_csv, december_20, edit_record,
+  example_households_csv, example_pupils_csv, example_registers_csv, example_school_json,
+  expect_refused, follow_ups, holiday_school_json, in_school, january_6, mail_and_excuse, marked,
+  miss_first_week, miss_two_days, on, output, saved_record, write_registers,
 }
 import ./samples {
-  ditto_reason, households_csv, note_headings, pupils_csv, register_headings, school_json,
+  am, ditto_reason, households_csv, note_headings, pm, pupils_csv, register_headings, school_json,
   school_json_with, sep, sign_in_headings,
 }
 
@@ -108,8 +109,7 @@ test "a draft doesn't outlast a child's leaving or change of household" with sce
 test "the sterner letter comes the day after the response period, even for a sibling"
     with scenarios {
   in_school(() => {
-    marks = ["03,am", "03,pm", "04,am", "04,pm"].map(half_day => "2024-09-{half_day},3B,ben,absent")
-    write_file("more.csv", register_headings + marks.join("\n"))
+    write_registers("more.csv", marked("absent", ["ben"], all_day([3, 4])))
     _ = output(2, "morning 1A.csv")
     for day in [3, 4] {
       expect output(day, "sent H1-1") == "H1-1: mailed on 2024-09-03, response due by 2024-09-06\n"
@@ -133,10 +133,7 @@ test "an unexplained half day waits for school days, but not after the year's la
     // From a Tuesday, over a weekend, over a closure, and from the year's last day but one.
     (absent, due) = each((3, 5), (5, 9), (12, 18), (december_20 - 1, december_20 + 1))
     write_file("school.json", school_json_with(explain_days: "2"))
-    write_file(
-      "more.csv",
-      register_headings + "{sep(absent)},am,1A,ana,absent\n{sep(absent)},pm,1A,ana,absent",
-    )
+    write_registers("more.csv", marked("absent", ["ana"], all_day([absent])))
     expect output(due - 1, "morning more.csv").ends_with("Letters to mail: none\n")
     expect output(due - 1, "pupil ana").ends_with("2 unexplained\n")
     expect output(due, "morning").ends_with("H1-1  Reminder  Rosa Diaz  Ana Diaz: 2 half days\n")
@@ -221,8 +218,7 @@ test "a period ends as counted on a school day, or if the year has none left" wi
 test "taking a mailed letter out of school.json doesn't let a family skip the next one"
     with scenarios {
   in_school(() => {
-    marks = ["03,am", "03,pm", "04,am", "04,pm"].map(half_day => "2024-09-{half_day},1A,ana,absent")
-    write_file("more.csv", register_headings + marks.join("\n"))
+    write_registers("more.csv", marked("absent", ["ana"], all_day([3, 4])))
     _ = output(4, "morning 1A.csv more.csv")
     _ = output(4, "sent H1-1")
 
@@ -242,7 +238,7 @@ test "taking a mailed letter out of school.json doesn't let a family skip the ne
 test "an older record, with one letter mailed under two titles, can go on with either"
     with scenarios {
   in_school(() => {
-    write_file("more.csv", register_headings + "2024-09-02,pm,1A,cy,absent")
+    write_registers("more.csv", marked("absent", ["cy"], [pm(2)]))
     _ = output(2, "morning 1A.csv more.csv")
     _ = output(2, "sent H1-1 H2-1")
 
@@ -255,8 +251,7 @@ test "an older record, with one letter mailed under two titles, can go on with e
 
 test "a record that was edited by hand can't hurry the sterner letter" with scenarios {
   in_school(() => {
-    marks = ["03,am", "03,pm"].map(half_day => "2024-09-{half_day},1A,ana,absent")
-    write_file("more.csv", register_headings + marks.join("\n"))
+    write_registers("more.csv", marked("absent", ["ana"], all_day([3])))
     _ = output(2, "morning 1A.csv")
     _ = output(2, "sent H1-1")
     expect output(6, "morning more.csv").contains("H1-2  Warning")
@@ -301,10 +296,7 @@ test "a late note flags a mailed letter every morning, until the family is told"
 test "a partly corrected letter still stands, and `told` clears just the letters that it names"
     with scenarios {
   in_school(() => {
-    write_file(
-      "more.csv",
-      register_headings + "2024-09-03,am,1A,ana,absent\n2024-09-03,am,1A,cy,absent",
-    )
+    write_registers("more.csv", marked("absent", ["ana", "cy"], [am(3)]))
     write_file("both.csv", sign_in_headings + "2024-09-03,ana,09:20\n2024-09-03,cy,09:20")
     _ = output(3, "morning 1A.csv more.csv")
     _ = output(3, "sent H1-1 H2-1")
@@ -323,12 +315,11 @@ test "a partly corrected letter still stands, and `told` clears just the letters
 test "voiding a register makes it missing again, and corrects the letters that cite it"
     with scenarios {
   in_school(() => {
-    rows = ["am,1A,ana,absent", "am,1A,cy,present", "pm,1A,ana,absent", "pm,1A,cy,present"]
-    write_file("more.csv", register_headings + rows.map(row => "2024-09-03,{row}\n").join(""))
-    write_file(
-      "void.csv",
-      register_headings + "2024-09-03,pm,1A,ana,void\n2024-09-03,pm,1A,cy,void",
+    write_registers(
+      "more.csv",
+      marked("absent", ["ana"], all_day([3])) + marked("present", ["cy"], all_day([3])),
     )
+    write_registers("void.csv", marked("void", ["ana", "cy"], [pm(3)]))
     _ = output(3, "morning 1A.csv more.csv")
     _ = output(3, "sent H1-1")
     expect output(9, "morning").contains("H1-2  Warning")
@@ -355,8 +346,10 @@ test "voiding a register makes it missing again, and corrects the letters that c
 test "a void mark stops the call and withdraws the letter, and its sign-in is kept for a new mark"
     with scenarios {
   in_school(() => {
-    marks = read_file("1A.csv") else panic("the register was written")
-    write_file("void.csv", marks.replace("absent", "void"))
+    write_registers(
+      "void.csv",
+      marked("void", ["ana"], all_day([2])) + marked("void", ["cy"], [am(2)]),
+    )
     _ = output(2, "morning 1A.csv late.csv")
     _ = output(2, "sent H1-1")
 
@@ -401,9 +394,9 @@ test "a mailing can be recorded late, and its date put right" with scenarios {
         H2-1  Attendance reminder  Sam Okafor  Cy Okafor: 6 half days
 
       """
-    write_registers([3, 4, 5], "absent")
+    write_registers("registers.csv", marked("absent", class_of_two, all_day([3, 4, 5])))
     expect output(5, "morning registers.csv notes.csv").ends_with(reminders)
-    write_registers([6, 9], "present")
+    write_registers("registers.csv", marked("present", class_of_two, all_day([6, 9])))
     expect output(9, "morning registers.csv").ends_with(reminders)
 
     expect output(9, "sent --on 2024-09-05 H1-1 H2-1") == """
@@ -420,7 +413,9 @@ test "a mailing can be recorded late, and its date put right" with scenarios {
     )
     expect_refused(11, "sent --on 2024-09-09 H1-1 H2-7", "there's no letter H2-7")
 
-    write_registers([10, 11, 12, 13, 16, 17], "present")
+    write_registers("registers.csv", marked("present", class_of_two, all_day([
+      10, 11, 12, 13, 16, 17,
+    ])))
     expect output(17, "morning registers.csv")
       .ends_with("to mail:\n  H1-2  Attendance warning  Rosa Diaz  Ana Diaz: 6 half days\n")
     expect output(17, "household H2") == """
@@ -562,7 +557,7 @@ test "a letter that's found in the tray holds back the sterner one that was draf
   in_school(() => {
     miss_two_days()
     _ = output(3, "sent H1-1")
-    write_file("more.csv", register_headings + "2024-09-02,pm,1A,cy,absent")
+    write_registers("more.csv", marked("absent", ["cy"], [pm(2)]))
     expect output(9, "morning more.csv").contains("H1-2  Warning")
 
     _ = output(9, "sent --on 2024-09-07 H1-1")
@@ -642,7 +637,7 @@ test "an option that's given twice is a wrong command line, even with the same v
 
 test "a printed letter gives the dates, the school's words and the time to respond" with scenarios {
   in_school(() => {
-    write_file("more.csv", register_headings + "2024-09-03,pm,1A,ana,absent")
+    write_registers("more.csv", marked("absent", ["ana"], [pm(3)]))
     _ = output(3, "morning 1A.csv 3B.csv more.csv")
     expect output(4, "print H1-1") == """
       Maple Elementary
@@ -676,10 +671,7 @@ test "a printed letter gives the dates, the school's words and the time to respo
 test "a sterner letter names every child at its threshold, and promises its own period"
     with scenarios {
   in_school(() => {
-    marks = ["03,am", "03,pm", "04,am", "04,pm"].map(
-      half_day => "2024-09-{half_day},1A,ana,absent\n2024-09-{half_day},3B,ben,absent"
-    )
-    write_file("more.csv", register_headings + marks.join("\n"))
+    write_registers("more.csv", marked("absent", ["ana", "ben"], all_day([3, 4])))
     _ = output(2, "morning 1A.csv")
     _ = output(2, "sent H1-1")
     _ = output(6, "morning more.csv")
@@ -777,10 +769,7 @@ fn all_output(line: Str, lines: Str) -> List<Text> {
   cell = "\"{id}\""
   write_file("households.csv", "{households_csv}\n{cell},{cell},{cell},\"{words}\"")
   write_file("pupils.csv", "{pupils_csv}\n{cell},{cell},{cell},{cell},,")
-  write_file(
-    "more.csv",
-    register_headings + "2024-09-02,am,{cell},{cell},absent\n2024-09-02,pm,{cell},{cell},absent",
-  )
+  write_registers("more.csv", marked("absent", [cell], all_day([2]), class: cell))
   write_file("note.csv", note_headings + "{cell},2024-09-02,,,excused,{cell}")
   [
     "morning 1A.csv more.csv",
@@ -829,7 +818,7 @@ test "an error message shows a line break in an id as an escape" with scenarios 
 test "each household's letter has its own page, and only letters still to mail print"
     with scenarios {
   in_school(() => {
-    write_file("more.csv", register_headings + "2024-09-03,pm,1A,cy,absent")
+    write_registers("more.csv", marked("absent", ["cy"], [pm(3)]))
     _ = output(3, "morning 1A.csv more.csv")
     second = output(3, "print H2-1")
     expect output(3, "print") == output(3, "print H1-1") + "\u{c}" + second
@@ -871,7 +860,7 @@ test "a row about later today can't take an absent child off the call list" with
   in_school(() => {
     scenarios.move_clock(sep(2).start_of_day() + 9h + 30m - Clock.now())
     (text, when) = each(
-      (register_headings + "2024-09-02,pm,3B,ben,present", "pm"),
+      (register_headings + marked("present", ["ben"], [pm(2)]), "pm"),
       (sign_in_headings + "2024-09-02,ben,19:20", "19:20"),
       (sign_in_headings + "2024-09-02,ben,11:00", "11:00"),
     )
@@ -929,8 +918,8 @@ test "a run's notes and sign-ins are merged in the order that they're named" wit
 test "a correction that sorts before its register can't leave a child off the call list"
     with scenarios {
   in_school(() => {
-    write_file("1A-corrected.csv", register_headings + "2024-09-02,am,1A,ana,absent")
-    write_file("1A.csv", register_headings + "2024-09-02,am,1A,ana,{each("present", "void")}")
+    write_registers("1A-corrected.csv", marked("absent", ["ana"], [am(2)]))
+    write_registers("1A.csv", marked(each("present", "void"), ["ana"], [am(2)]))
     (first, second) = each(("1A-corrected.csv", "1A.csv"), ("1A.csv", "1A-corrected.csv"))
     expect_refused(
       2,
@@ -952,11 +941,13 @@ table Entry | cell: Str | status: Str? {
 }
 
 // A half day of the first Monday, and its status once 1A.csv has been merged.
-table Slot | pupil: Str | session: Str | was: Str {
-  ana_am   | "ana"      | "am"         | "unexplained"
-  ana_pm   | "ana"      | "pm"         | "unexplained"
-  cy_pm    | "cy"       | "pm"         | "unmarked"
+table Slot | pupil: Str | session: Session | was: Str {
+  ana_am   | "ana"      | :am              | "unexplained"
+  ana_pm   | "ana"      | :pm              | "unexplained"
+  cy_pm    | "cy"       | :pm              | "unmarked"
 }
+
+fn Slot.half_day(self) -> HalfDay { HalfDay { date: sep(2), session: @session } }
 
 type FileName = a | b | c
 
@@ -975,8 +966,8 @@ test "in any order, a run's registers are refused if they disagree, and otherwis
     for file in FileName.all {
       lines = rows
         .filter(row => row.file == file)
-        .map(row => "2024-09-02,{row.slot.session},1A,{row.slot.pupil},{row.entry.cell}\n")
-      write_file("{file.name}.csv", register_headings + lines.join(""))
+        .map(row => marked(row.entry.cell, [row.slot.pupil], [row.slot.half_day()]))
+      write_registers("{file.name}.csv", lines.join(""))
     }
 
     _ = output(2, "morning 1A.csv")
@@ -992,7 +983,7 @@ test "in any order, a run's registers are refused if they disagree, and otherwis
             other => row.contradicts(other)
               and [
                 "pupil {row.slot.pupil}",
-                "2024-09-02 {row.slot.session}",
+                "2024-09-02 {row.slot.session.name}",
                 "{row.file.name}.csv",
                 "{other.file.name}.csv",
               ].all(part => result.stderr.contains(part))
@@ -1005,7 +996,8 @@ test "in any order, a run's registers are refused if they disagree, and otherwis
       for slot in Slot.all {
         given = rows.first_where(row => row.slot == slot and row.entry != :blank)
         status = given?.entry.status else slot.was
-        expect output(2, "pupil {slot.pupil}").contains("2024-09-02 {slot.session}  {status}\n")
+        expect output(2, "pupil {slot.pupil}")
+          .contains("2024-09-02 {slot.session.name}  {status}\n")
       }
     }
   })
@@ -1103,7 +1095,7 @@ test "a pupil who is only named in a canceled or withdrawn letter can't be dropp
     miss_first_week()
     is_mailed = each(false, true)
     if is_mailed { _ = output(9, "sent H1-1") }
-    write_registers([3, 4, 5, 6, 9], "void")
+    write_registers("registers.csv", marked("void", class_of_two, all_day([3, 4, 5, 6, 9])))
     _ = output(9, "morning registers.csv")
     if is_mailed and each(false, true) { _ = output(9, "told H1-1") }
 
@@ -1192,7 +1184,7 @@ test "a call leaves the letters alone, even those that the next review will chan
 test "a call keeps its household and its children on the roster, until it's taken back"
     with scenarios {
   in_school(() => {
-    write_file("void.csv", register_headings + "2024-09-02,am,1A,cy,void")
+    write_registers("void.csv", marked("void", ["cy"], [am(2)]))
     _ = output(2, "morning 1A.csv")
     _ = output(2, "called H2 unanswered")
     _ = output(2, "morning void.csv")
@@ -1246,15 +1238,15 @@ test "a morning is followed up before that afternoon, and a tie goes by househol
     with scenarios {
   in_school(() => {
     write_file("households.csv", "household,name,phone,address\nH3,Lee,,\nH2,Sam,,\nH1,Rosa,,")
-    (session, first) = each(("am", "Sam"), ("pm", "Rosa"))
-    write_file("more.csv", register_headings + "2024-09-02,{session},1A,cy,absent")
+    (half_day, first) = each((am(2), "Sam"), (pm(2), "Rosa"))
+    write_registers("more.csv", marked("absent", ["cy"], [half_day]))
     expect follow_ups(3, "3B.csv more.csv") is [row, _] and row.starts_with(first)
   })
 }
 
 test "a morning's call doesn't cover a child who is still away that afternoon" with scenarios {
   in_school(() => {
-    write_file("more.csv", register_headings + "2024-09-02,pm,3B,ben,absent")
+    write_registers("more.csv", marked("absent", ["ben"], [pm(2)]))
     row = "Rosa Diaz (H1)  555-0101  Ben Diaz (ben)"
     _ = output(2, "morning 3B.csv")
     for (outcome, cell) in [
@@ -1276,7 +1268,7 @@ test "a morning's call doesn't cover a child who is still away that afternoon" w
 
 test "a sibling who has turned up has no bearing on today's row" with scenarios {
   in_school(() => {
-    write_file("more.csv", register_headings + "2024-09-02,pm,3B,ben,present")
+    write_registers("more.csv", marked("present", ["ben"], [pm(2)]))
     _ = output(2, "morning 1A.csv")
     _ = output(2, "called H1 reached")
     expect output(2, "morning 3B.csv more.csv").contains("555-0101  Ana Diaz (ana)  reached\n")
@@ -1317,9 +1309,9 @@ test "the example school's first week, with two days to explain" with scenarios 
 
     expect output(5, "called H1 unanswered") == "H1: unanswered on 2024-09-05\n"
 
-    write_file(
+    write_registers(
       "friday.csv",
-      register_headings + """
+      """
         2024-09-06,am,1A,101,absent
         2024-09-06,am,1A,102,present
         2024-09-06,am,3B,301,present
@@ -1357,9 +1349,9 @@ test "the example school's first week, with two days to explain" with scenarios 
 
     expect output(6, "called H1 reached") == "H1: reached on 2024-09-06\n"
 
-    write_file(
+    write_registers(
       "late.csv",
-      register_headings + """
+      """
         2024-09-03,pm,1A,102,absent
         2024-09-04,pm,3B,301,absent
         2024-09-05,am,2A,201,absent
@@ -1447,9 +1439,9 @@ test "the example school's first week, with sign-ins, two letters and a note tha
     write_file("households.csv", example_households_csv)
     write_file("pupils.csv", example_pupils_csv)
     write_file("registers.csv", example_registers_csv)
-    write_file(
+    write_registers(
       "friday.csv",
-      register_headings + """
+      """
         2024-09-05,am,2A,201,absent
         2024-09-05,pm,2A,201,absent
         2024-09-06,am,1A,101,present
@@ -1553,9 +1545,9 @@ test "the example school's first week, with sign-ins, two letters and a note tha
 
       """
 
-    write_file(
+    write_registers(
       "monday.csv",
-      register_headings + """
+      """
         2024-09-09,am,1A,101,present
         2024-09-09,am,1A,102,present
         2024-09-09,am,2A,201,present
@@ -1634,7 +1626,7 @@ test "absences are followed up across a holiday, whatever letters have gone out"
   in_school(() => {
     before_the_holiday()
     write_file("trip.csv", note_headings + "ana,2024-12-16,,,unexcused,a trip")
-    write_file("void.csv", register_headings + "2024-12-20,pm,1A,ana,void")
+    write_registers("void.csv", marked("void", ["ana"], [pm(december_20)]))
     ana = "Rosa Diaz (H1)  555-0101  Ana Diaz (ana)"
     expect follow_ups(december_20, "trip.csv") == ["{ana}: 6 half days since 2024-12-17"]
 

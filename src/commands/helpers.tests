@@ -1,9 +1,10 @@
 // What the tests of the commands share. They run the real main on a simulated machine.
 import server/scenarios { CommandResult, read_file, run_command, write_file }
+import ../calendar { HalfDay }
 import ../main
 import ../samples {
-  households_csv, lines_under, note_headings, pupils_csv, register_headings, school_json, sep,
-  sign_in_headings,
+  am, households_csv, lines_under, note_headings, pm, pupils_csv, register_headings, school_json,
+  sep, sign_in_headings,
 }
 
 // Days are numbered as `samples.sep` numbers them.
@@ -16,6 +17,8 @@ pub const holiday_school_json = school_json
   .replace("2024-09-16", "2025-01-03")
   .replace(`"response_days": 3`, `"response_days": 10`)
   .replace(`"window_days": 10`, `"window_days": 30`)
+
+pub const class_of_two = ["101", "102"]
 
 pub const class_of_two_csv =
   "pupil,name,household,class,from,to\n101,Ana Diaz,H1,1A,,\n102,Cy Okafor,H2,1A,,"
@@ -31,15 +34,11 @@ pub fn in_school(settings: [Str] = [], scene: fn()) {
     write_file("school.json", school_json)
     write_file("households.csv", households_csv)
     write_file("pupils.csv", pupils_csv)
-    write_file(
+    write_registers(
       "1A.csv",
-      register_headings + """
-        2024-09-02,am,1A,ana,absent
-        2024-09-02,pm,1A,ana,absent
-        2024-09-02,am,1A,cy,absent
-        """,
+      marked("absent", ["ana"], all_day([2])) + marked("absent", ["cy"], [am(2)]),
     )
-    write_file("3B.csv", register_headings + "2024-09-02,am,3B,ben,absent")
+    write_registers("3B.csv", marked("absent", ["ben"], [am(2)]))
     write_file("late.csv", sign_in_headings + "2024-09-02,cy,09:20")
     write_file("note.csv", note_headings + "ana,2024-09-02,,,excused,flu")
     scene()
@@ -74,22 +73,30 @@ pub fn edit_record(was: Str, now: Str) {
   write_file("record.json", saved_record().replace(was, now))
 }
 
-// The registers of a class of two, who both have this mark all day.
-pub fn write_registers(days: [Int], mark: Str) {
-  var rows: Text = register_headings
-  for day in days {
-    for row in ["am,1A,101", "am,1A,102", "pm,1A,101", "pm,1A,102"] {
-      rows += "{sep(day)},{row},{mark}\n"
+pub fn write_registers(file: Str, rows: Str) { write_file(file, register_headings + rows) }
+
+// The rows that give each of these pupils one mark for each of these half days. They're in their
+// usual classes, unless one is named.
+pub fn marked(mark: Str, pupils: [Str], half_days: [HalfDay], class: Str? = none) -> Text {
+  var rows = ""
+  for half_day in half_days {
+    for pupil in pupils {
+      rows += "{half_day.date},{half_day.session.name},{class else class_of(pupil)},{pupil},{mark}\n"
     }
   }
 
-  write_file("registers.csv", rows)
+  rows
 }
+
+fn class_of(pupil: Str) -> Str {
+  if pupil == "ben" { "3B" } else { "1A" }
+}
+
+pub fn all_day(days: [Int]) -> List<HalfDay> { days.flat_map(day => [am(day), pm(day)]) }
 
 // Ana has missed enough for a warning, and the reminder, H1-1, is still to be mailed.
 pub fn miss_two_days() {
-  marks = ["am", "pm"].map(session => "2024-09-03,{session},1A,ana,absent")
-  write_file("more.csv", register_headings + marks.join("\n"))
+  write_registers("more.csv", marked("absent", ["ana"], all_day([3])))
   _ = output(3, "morning 1A.csv more.csv")
 }
 
@@ -103,18 +110,14 @@ pub fn mail_and_excuse() {
 pub fn miss_first_week() {
   write_file("school.json", example_school_json)
   write_file("pupils.csv", class_of_two_csv)
-  write_registers([3, 4, 5, 6, 9], "absent")
+  write_registers("registers.csv", marked("absent", class_of_two, all_day([3, 4, 5, 6, 9])))
   _ = output(9, "morning registers.csv")
 }
 
 // The school is shut from December 23 to January 3, and Ana has missed the week before.
 pub fn before_the_holiday() {
   write_file("school.json", holiday_school_json)
-  var rows: Text = register_headings
-  for day in 16..=20 {
-    rows += "2024-12-{day},am,1A,ana,absent\n2024-12-{day},pm,1A,ana,absent\n"
-  }
-
-  write_file("week.csv", rows)
+  week = List.filled_by(5, i => december_20 - 4 + i)
+  write_registers("week.csv", marked("absent", ["ana"], all_day(week)))
   _ = output(december_20, "morning week.csv")
 }
