@@ -1,15 +1,41 @@
 # absences
 
-A command for a school office. It merges class registers, late sign-ins and notes from home into a
-saved record, and says which registers are missing, which homes to call and which letters to mail.
-When a late note excuses earlier days, it cancels unsent letters and flags mailed ones.
+`absences` is a command for an elementary school's office. Each morning you give it the class
+registers, the late sign-ins and the notes from home. It adds them to a saved record, and tells you
+which registers are missing, which homes to call and which letters to mail. When a late note excuses
+earlier days, it cancels the letters that haven't gone out and flags those that have.
 
-## Try it
+## Setting up a school
 
-Build it with `stet build`, and work on a copy of the example school:
+Build the program, and make a copy of the example school:
 
+    stet build
     absences=$PWD/tmp/main
     cp -R example tmp/school && cd tmp/school
+
+A school is a folder with three files that you write. The program keeps its own record.json beside
+them. Leave the example's files as they are to follow the next section, or edit them for your school.
+Use a new folder for each school year.
+
+- **households.csv** lists the homes, under the headings `household,name,phone,address`.
+- **pupils.csv** lists the children, under `pupil,name,household,class,from,to`. Leave the dates blank
+  for a child who is there all year.
+- **school.json** has the settings below.
+
+| Setting | What it says |
+|-|-|
+| `name`, `phone` | The school's name and number, for its letters. |
+| `calendar` | The first and last days of the year, and the closures. School days are Monday to Friday. If you start partway through a year, begin the calendar on that day. |
+| `morning_ends` | The time that divides a day into its two halves. Attendance is counted in half days. |
+| `window_days` | How many of the latest school days to look at for calls and letters. These are the *window*. |
+| `explain_days` | How many school days a family has to explain an absence before a letter can cite it. **We recommend 5.** It has to be less than `window_days`, and is 0 if it's left out, as it is in the example. |
+| `letters` | The letters, from the mildest to the sternest. Each has a `title`, a `text`, the `half_days` of one child's absence in the window that call for it (its *threshold*), and the `response_days` that the family then has to respond. |
+
+## An ordinary morning
+
+Give `morning` the files that have come in. The example takes place in September 2024, so its commands
+say `--today`. You would normally leave that out.
+
     $absences --today 2024-09-05 morning inbox/registers.csv inbox/sign-ins.csv
 
 ```
@@ -35,10 +61,21 @@ Letters to mail:
   H1-1  Attendance reminder  Rosa Diaz  Ana Diaz: 6 half days
 ```
 
-Mail the letter. The next day a note comes, which withdraws it, and you tell the family:
+Ask class 2A for its registers. Phone Rosa Diaz, and record how the call went. Then print the letter,
+mail it, and record that too.
 
+    $absences --today 2024-09-05 called H1 unanswered
     $absences --today 2024-09-05 print > letters.txt
     $absences --today 2024-09-05 sent H1-1
+
+```
+H1: unanswered on 2024-09-05
+H1-1: mailed on 2024-09-05, response due by 2024-09-16
+```
+
+The next day a note says that Ana had a fever. The report now lists H1-1 as withdrawn, under "Mailed
+letters to correct with the family". Tell the family to disregard it, and record that you have.
+
     $absences --today 2024-09-06 morning inbox/notes.csv
     $absences --today 2024-09-06 told H1-1
 
@@ -49,29 +86,97 @@ Mail the letter. The next day a note comes, which withdraws it, and you tell the
 | `morning [FILE...]` | Merges the files, reviews the letters and prints the report. Run it as often as files come in. |
 | `called HOUSEHOLD OUTCOME` | Records a call today as `reached` or `unanswered`. `void` takes back the household's latest remaining call. |
 | `print [LETTER...]` | Prints these unsent letters, or all of them, with a page break between them. |
-| `sent LETTER...` | Records that they were mailed today, and shows the date that each family has to respond by. Do this as you mail them. |
-| `sent --on DATE LETTER...` | Records that they were mailed on that date, even if another was recorded. |
+| `sent LETTER...` | Records that they were mailed today, and shows the date that each family has to respond by. A letter that's already recorded keeps its date. It stops at the first letter that it refuses. |
+| `sent --on DATE LETTER...` | Records that they were mailed on that date, even if another was recorded. It names every letter that it refuses. |
 | `told LETTER...` | Records that the family knows of a mailed letter's corrections, which clears its flag. |
 | `household ID` | Shows a household's stage, what became of each of its letters, and its calls, with their dates. |
 | `pupil ID` | Shows the status of each of a pupil's half days. |
 
 `--dir FOLDER` names the school's folder, if it isn't the current one. `--today DATE` is for catching
-up. It can't be in the future, or before the record's last update. Giving an option twice is a wrong
-command line, so run `sent --on` once for each date.
+up. It can't be in the future, or before the record's last update. No option can be given twice, so
+run `sent --on` once for each date.
 
 The exit code is 1 if something was refused, and then nothing is saved. It's 2 for a wrong command
 line or a file that can't be read or written, and 3 if the work was done but its output was lost.
 
-## Mailing dates
+## The morning's files
 
-A response period runs from the day that the letter went out. To record Thursday's mailing late, even
-after Monday's `morning`, give its date:
+These are CSV files in UTF-8, with dates written as 2024-09-05. example/inbox has one of each kind. A
+file's headings say what kind it is, so it can have only one of `mark`, `time` and `decision`. Columns
+of your own are ignored.
 
-    $absences sent --on 2024-09-05 H1-1 H2-1
+| Kind | Columns | Values |
+|-|-|-|
+| Registers | `date,session,class,pupil,mark` | The session is `am` or `pm`, and the mark `present`, `late`, `absent`, or `void` to take back a mark. |
+| Sign-ins | `date,pupil,time` | The time is from `06:00` on, such as `09:20` or `13:15`, or `void` to take back that day's. |
+| Notes | `pupil,from,to,session,decision,reason` | A blank `to` means one day, and a blank session all day. The decision is `excused`, `unexcused`, or `void` to take back a note. |
 
-To put a date right, as when a recorded letter was still in the tray, give the true one:
+To correct a mark or a note, hand in a new one. If a register was entered under the wrong date, hand
+in those rows again as `void`, and that day's is missing once more.
 
-    $absences sent --on 2024-09-10 H2-1
+A run is refused if it has two different marks for a child's half day, in one file or in two. `void`
+counts as a mark, and a blank doesn't. So hand in a correction without the register that it corrects,
+or in a later run. Notes and sign-ins are merged in the order that their files are named.
+
+In any CSV file, including pupils.csv and households.csv, a quoted cell may run over several lines, as
+an address does. But then it can't begin, spaces aside, with a line break or the file's separator.
+That's how a ditto mark (`"`) reads, and it would swallow the rows below it, so the file is refused.
+Write the value out.
+
+**A ditto mark with other text after it, as in `" and cough`, isn't caught.** If a later cell ends
+with a quote, the rows up to there become part of that one cell, and are lost without warning.
+
+## When an absence counts
+
+Each half day that a child is due in school has one of these statuses.
+
+| Status | Meaning | Call home | Counts toward letters |
+|-|-|-|-|
+| unmarked | No register has a mark for it | | |
+| present | Marked present | | |
+| late | Marked late, or marked absent and signed in | | |
+| excused | Absent, with a note that the school accepts | | |
+| unexcused | Absent, with a note that it doesn't | | yes |
+| unexplained | Absent, with no word from home | yes | once it has stopped waiting |
+
+An unexplained half day *waits* until `explain_days` school days have come after it, to give a note
+time to arrive. With a setting of 2, Tuesday's absence stops waiting on Thursday. Meanwhile it isn't
+cited or counted toward a threshold. Nothing waits after the year's last day. A short window and a
+long wait can put a threshold out of reach, and the program doesn't point that out.
+
+## Calls
+
+The report has two lists of homes to call: today's, and the earlier absences to follow up, oldest
+first. An enrolled child's unexplained half day stays on the second while it's in the window, waiting
+or not, until you record a `reached` call about it. In both lists, a row ends with `reached` if each of
+its half days has had such a call. Otherwise it shows how many calls about them went unanswered, if any.
+
+A call is about the half days in the window that are unexplained when you record it, for the
+household's children who are enrolled today. It's refused if there are none, and it never takes in
+others later. It changes no status and no letter, so enter what a parent says by phone as a note.
+
+## Letters
+
+A family's *stage* is the place in school.json of its sternest mailed letter that isn't withdrawn.
+`morning` drafts the next letter once a child is at its threshold and no response period is running.
+It cancels a draft that's no longer right. Record each mailing as you make it, since **a letter that's
+canceled before you record it counts as never mailed.**
+
+If a day that a mailed letter cites is excused or corrected, the letter is *flagged*, and stays in the
+report until you run `told`. It's also *withdrawn* if no child is at its threshold on the days left.
+
+A response period is counted in calendar days from the mailing, and includes its last day. If that
+isn't a school day, it runs through the next school day, if the year has one. `sent` fixes that date,
+and later changes to school.json don't move it.
+
+Once a letter has been mailed to anyone, no other title can take its place in school.json that year.
+Its words, threshold and period can still change.
+
+### Correcting a mailing date
+
+If you forgot to record Thursday's mailing, give its date, as in `sent --on 2024-09-05 H1-1`. That
+works even after Monday's `morning`. Do the same to put a date right, as when a letter that you
+recorded was still in the tray.
 
 The date can be any day from the last that the letter cites, corrected or not, up to today. The date
 to respond by is worked out from it, by the days that the letter promised and the calendar as it is
@@ -86,176 +191,104 @@ Run `morning` before you print or mail any more. An earlier date can make the ne
 later one can start the period running again after the next letter was drafted. Then `print` and
 `sent` refuse that draft, and `morning` cancels it. A new one follows the period, if it's still due.
 
-## Calls
+## When a child moves or leaves
 
-The report has two lists of homes to call: today's, and the earlier absences to follow up, oldest
-first. An enrolled child's unexplained half day stays on the second while it's in the window, waiting
-or not, until you record a `reached` call about it. In both, a row ends with `reached` if each of its
-half days has had such a call, or else with the number of unanswered calls about any of them, if any.
+A pupil who changes class has a row in pupils.csv for each class. Keep the rows of those who leave, and
+give them a `to` date. Every command refuses a roster without a child who's in the record, and that
+includes anyone who is named in a call or a letter, even a canceled or withdrawn one.
 
-A call is about the half days in the window that are unexplained when you record it, for the
-household's children who are enrolled today, and it's refused if there are none. It never takes in
-others later. It changes no status and no letter, so enter a parent's reason as a note. Calls stay
-with the household that was called, and don't count for a child's new household.
-
-## The school's folder
-
-Use a new folder for each school year. You write three files, and example/ has one of each. The
-program keeps record.json beside them.
-
-- **school.json** has the calendar, the length of the window in school days, and the letters from
-  the mildest to the sternest. Each letter has its words, the half days of one child's absence in
-  the window that call for it, and the calendar days that the family has to respond. School days are
-  Monday to Friday. If you start partway through a year, begin the calendar on that day.
-  Once a letter has been mailed to anyone, no other title can take its place in the list that year.
-  Its words, threshold and period can still change.
-  A response period that would end on a day with no school runs through the next school day, if the
-  year has one. `sent` fixes that date, and it doesn't move unless the mailing date is changed.
-  `explain_days` gives a note time to arrive, and **5 is recommended**. An unexplained half day
-  *waits* until that many school days have come after it: with 2, Tuesday's stops waiting on Thursday.
-  Meanwhile it isn't cited or counted toward a threshold. Nothing waits after the year's last day.
-  It has to be less than `window_days`, and is 0 if it's left out, as it is in the example.
-- **households.csv** has the columns `household,name,phone,address`.
-- **pupils.csv** has `pupil,name,household,class,from,to`. Leave the dates blank for the whole year.
-  A pupil who changes class has a row for each. Keep the rows of those who leave. Every command
-  refuses a roster without a child who's in the record, as anyone is who has been named in a letter,
-  even a canceled or withdrawn one.
-
+Calls stay with the household that was called, and don't count for a child's new household.
 **Moving a child to another household doesn't flag the letters already mailed, or lower the first
 household's stage.** That's so even if you're correcting a mistake, so if a letter went to the wrong
 family, you have to tell them yourself.
 
-## The morning's files
-
-These are CSV in UTF-8, with dates as 2024-09-05. A file's headings say what kind it is, so it can
-have only one of `mark`, `time` and `decision`. Columns of your own are ignored.
-
-In every CSV file, the roster's too, a quoted cell may run over several lines, as an address does.
-But then it can't begin, spaces aside, with a line break or the file's separator. That's how a ditto
-mark (`"`) reads, and it would swallow the rows below it, so the file is refused. Write the value out.
-
-**A ditto mark with other text after it, as in `" and cough`, isn't caught.** If a later cell ends
-with a quote, the rows up to there become part of that one cell, and are lost without warning.
-
-| Kind | Columns | Values |
-|-|-|-|
-| Registers | `date,session,class,pupil,mark` | The session is `am` or `pm`, and the mark `present`, `late`, `absent`, or `void` to take back a mark. |
-| Sign-ins | `date,pupil,time` | A time from `06:00` on, such as `09:20` or `13:15`, or `void` to take back that day's. |
-| Notes | `pupil,from,to,session,decision,reason` | A blank `to` means one day, and a blank session all day. The decision is `excused`, `unexcused`, or `void` to take back a note. |
-
-To correct a mark or a note, hand in a new one. If a register was entered under the wrong date, hand
-in those rows again as `void`, and that day's is missing once more. Enter what a parent says by phone
-as a note.
-
-A run is refused if it has two different marks for a child's half day, in one file or in two. `void`
-counts as a mark, and a blank doesn't. So hand in a correction without the register that it corrects,
-or in a later run. Notes and sign-ins are merged in the order that their files are named.
-
-| Status | Meaning | Call home | Counts toward letters |
-|-|-|-|-|
-| unmarked | No register has a mark for it | | |
-| present | Marked present | | |
-| late | Marked late, or marked absent and signed in | | |
-| excused | Absent, with a note that the school accepts | | |
-| unexcused | Absent, with a note that it doesn't | | yes |
-| unexplained | Absent, with no word from home | yes | once it has stopped waiting |
-
 ## How your text is printed
 
-In letters and in every command's output, an address and a letter's words keep their line breaks. Any
-other line break in a cell or a setting prints as one space, and so does each tab. The invisible
-direction marks that come with pasted text are left out. Other control characters show as `�`.
+In letters, and in whatever a command prints when it succeeds, an address and a letter's words keep
+their line breaks. Any other line break in a cell or a setting prints as one space, and so does each
+tab. The invisible direction marks that come with pasted text are left out. Other control characters
+show as `�`.
 
 ## What's proved and what's tested
 
-The proofs start from the settings, the roster and the record as they were read, and stop at the
-lists and letters that are about to be put into words.
+A proof covers every possible input, while a test tries only some. The proofs begin once the files have
+been read, and end before the lists and letters are put into words.
 
-They know of a mailing only as you recorded it. **A mailing date that's too early can still bring the
-sterner letter too soon,** if it isn't before the last day that the letter cites, or is in the record
-already. A letter that's canceled before you record it counts as never mailed.
+They only know what you recorded. **A mailing date that's too early can still bring the sterner letter
+too soon,** if it's on or after the last day that the letter cites, or is in the record already. And
+**if record.json is missing, a new record is started without warning.**
 
-These hold for every input:
+These rules are proved:
 
-- **Statuses.** Each enrolled half day of school has exactly one status, and it's unmarked until
-  there's a mark for it. The last note about a half day decides whether an absence is excused.
-  Recording a mark, a sign-in or a note changes only what it's about. Taking a mark back leaves its
-  half day unmarked, so that it can't be the reason for a call or a draft, and changes no other mark,
-  sign-in or note.
-- **Missing registers.** Every child who should have a mark by now and has none is reported under
-  their class, and no other child is. The register is called missing just when nobody in the class
-  has a mark.
-- **Today's list.** A child is on their household's row just when they're absent today with no word
-  from home, and haven't turned up since. Every row has at least one such child.
-- **Following up.** An enrolled child's earlier unexplained half day is on their household's row while
-  it's in the window, unless a `reached` call to that household was about it. Nothing else is listed.
-  In both lists, a row counts as `reached` just when each of its half days has had such a call.
-- **Calls.** A new call is about just the unexplained half days in the window of the household's
-  enrolled children, and is refused just when there are none. `void` removes only the household's
-  latest call. Neither changes anything else in the record, so no status or letter.
-- **The window and waiting.** The window holds the school's number of school days, or all of them so
-  far. A half day waits just as long as `explain_days` says, and meanwhile counts toward no threshold.
-- **Drafts.** `morning` reviews every household before it reports. A household then has a draft just
-  when a child is at the next letter's threshold and no response period is running. The draft is that
-  letter, as school.json has it now. It cites only absences that count and aren't waiting, and names
-  only the household's own enrolled children who are at its threshold. A draft is canceled only when
-  one of those things stops being true.
-- **Mailed letters.** After that review, a letter is flagged over each day that it cites and that no
-  longer counts, unless the family has been told of that day, or of enough to withdraw the letter.
-  It's flagged over no other day, and so never for waiting. It's withdrawn just when its recorded
-  corrections leave no child at its threshold. Keeping those corrections once the family has been told,
-  so that the letter stays withdrawn, is only tested. `told` clears no other letter's flag.
-- **Response periods.** A mailing's period ends on the first school day that gives the family all the
-  days that the letter promised, or as counted if the year has no such day. It's over only once that
-  date has passed, and no review moves it.
-- **Mailing dates.** No letter is given a date before a day that it cites. A letter that's given a date
-  has that date, and its response period runs from it. If it had that date already, it's unchanged.
-  Its corrections stay, and so do the attendance, the calls, the household's other mailings and every
-  other household's letters. It's refused just when the letter is canceled or unknown, or the date is
-  before a day that it cites, is after today or would break the order below.
-- **Order.** A family's recorded mailings skip no stage, and each is dated after every earlier one's
-  response period. A sterner letter is drafted only if a letter of the stage before was mailed and isn't
-  withdrawn. A review forgets no mailing. A canceled letter's id never names a later draft.
-- **Printing.** No letter is printed over a day that's excused, waiting or doesn't otherwise count, or
-  about another household's child, even if the school's files have changed since the review. That's
-  because `print` reviews the letters again each time, and refuses any that's out of date.
-- **The roster.** A saved record is only used with a roster that has every child that it names, in a
-  mark, a sign-in, a note, a call or any letter.
-- **Saving.** Only one function writes files. It takes the lock before it reads the record, and saves
-  at most once. A record that's unreadable or damaged is never taken for a new one. But if
-  record.json is missing, a new record is started without warning.
+- **Statuses.** Each enrolled half day has exactly one status. It's unmarked while it has no mark, and
+  the last note decides whether an absence is excused. Recording a mark, a sign-in or a note, or
+  taking one back, changes only what it's about.
+- **Missing registers.** The program finds every child who should have a mark by now and has none, and
+  no other child. A register counts as missing if nobody in the class has a mark, and not otherwise.
+- **Homes to call.** Today's list has the children who are absent with no word from home and haven't
+  turned up since, and no others. The follow-up list has the half days that "Calls" describes, and no
+  others. A row counts as `reached` once all of its half days have had such a call, and not before.
+- **Calls.** A call is about the half days that "Calls" describes, and `void` removes only the latest
+  call. Neither changes a status or a letter.
+- **Drafts.** After `morning`, every family that's owed a letter has a draft of the right one, and no
+  other family has a draft. The window and the time to explain are as long as school.json says. A
+  draft that's still right is never canceled.
+- **What a letter cites.** No letter is drafted or printed over a half day that's excused, is waiting
+  or doesn't count, or about another household's child.
+- **Corrections.** After `morning`, a mailed letter is flagged over each of its days that no longer
+  counts, and over no other, until the family is told of that day or that the letter is withdrawn. It's
+  withdrawn if its recorded corrections leave no child at its threshold, and not otherwise.
+- **Order.** A family's mailings skip no stage, and each is dated after every earlier one's response
+  period. A withdrawn letter doesn't lead to a sterner one. A period gives the family all the days that
+  the letter promised, and runs on to a school day if the year has one.
+- **Mailing dates.** No letter is given a date before a day that it cites. A draft or a mailed letter
+  takes the dates that "Correcting a mailing date" allows, and no others. Dating it changes no status,
+  no call and no other mailing.
+- **The record.** It's only used with a roster that has every child that it names. A run that changes
+  it takes a lock before reading it, and saves at most once. A damaged or unreadable record is never
+  taken for a new one.
 
-Checked on every run, since the files could have been edited:
+These are checked on every run, since the files could have been edited:
 
 - A record is refused if its letters skip a stage, were mailed within a response period or cite too
   little to call for them, or if today is before its last update.
-- `print` and `sent` refuse a draft while an earlier letter's response period is running.
+- `print` reviews the letters again, and refuses any that's out of date. The proof about what it prints
+  rests on that check. `print` and `sent` also refuse a draft during an earlier letter's response period.
 - school.json is refused if another title is in a mailed letter's place. The proofs know a stage only
   as a place in that list.
 
-Only tested:
+The rest is only tested. That includes:
 
-- Reading the CSV files and the settings, which rows are refused, and that each row is recorded.
-  That includes ditto marks, sign-ins before 06:00 and reading `void`.
-- That the order of a run's files never decides a mark.
-- That a child can be deleted from the roster if the record doesn't name them.
-- Working out today's date and the half of the day, and passing each command its arguments.
-- The words of the report and the letters, and that they show all that was worked out. That includes
-  how line breaks, tabs, direction marks and control characters are printed.
-- The order of the follow-up list, its dates and tallies, and the count of unanswered calls.
-- Which reason a canceled draft is given, and that `called` does nothing but record or void the call.
-- That `sent --on` dates each letter that it's given, names each that's refused and then saves nothing,
-  and counts as today's update.
-- That a mailing in an older version's record keeps its date, even one before a day that it cites,
-  and that such a record has no calls.
-- That `print` accepts the drafts that are up to date, and `told` a letter that's flagged.
-- That `print` refuses a draft whose stage, settings or window no longer call for it.
-- That a family gets each title once and in order, however the list of letters is changed.
-- That the record reads back as it was saved, that the lock keeps other runs out until then, and that
-  a save is all or nothing under crashes and simultaneous runs.
+- **Reading.** Tests cover the CSV files, the settings, the command line and today's date: which rows
+  are refused, that all the others are recorded, and that the order of a run's files never decides a
+  mark. They also check that a child whom the record doesn't name can be deleted from the roster.
+- **Wording.** Tests cover the text of the report and the letters, and that they show all that was
+  worked out. They cover the order and the counts in the lists, and the reason for a canceled draft.
+- **The commands.** Tests check that each does just its own job for every id that it's given, and saves
+  nothing if one is refused. They check that `print` accepts a draft that's up to date and refuses one
+  that the stage, the settings or the window no longer call for, and that `told` accepts a flagged letter.
+- **Letters over time.** Tests check that a letter stays withdrawn once the family has been told, and
+  that a family gets each title once and in order, however the list of letters is changed.
+- **Saving.** Tests check that the record reads back as it was saved, and that older versions' records
+  open with their dates unchanged. They check that the lock keeps other runs out, and that a save is
+  all or nothing after a crash.
 
-The record, the morning's report and the choice of letters to print are also compared with a plain
-model, src/model.tests, over generated weeks of school. Those have files of several rows, bad rows,
-half-day notes, void marks and sign-ins, calls made and taken back, mailing dates given and changed,
-and changes to the roster, the closures, the window, the time to explain and the letters' thresholds
-and periods. A script runs a whole year of 1,200 pupils.
+The program is also compared with a plain model of the office over generated weeks of school, and a
+script runs a whole year of 1,200 pupils.
+
+## Working on the program
+
+`stet prove --thorough` checks the proofs, and `stet test --thorough --scripts` runs the tests. NOTES.md
+has the rules that must always hold, and the finer points that this page leaves out.
+
+| To see | Look in src/ at |
+|-|-|
+| The commands, and how the record is saved | main.stet, folder.stet and record.stet |
+| How the morning's files become statuses | inbox.stet and attendance.stet |
+| When an absence counts, waits or is in the window | counting.stet |
+| The two lists of homes to call, and the calls that were made | roll_call.stet, follow_up.stet and call.stet |
+| When a letter is drafted, canceled or flagged | family.stet and letter.stet |
+| Which letters may print, and how a mailing is recorded | print_run.stet and mailing.stet |
+| The words on the screen and on paper | report.stet and wording.stet |
+| The tests of whole commands, by subject, and their helpers | commands/ |
+| The model, and its comparison with the program | model.tests and record.tests |

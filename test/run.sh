@@ -25,6 +25,9 @@ expect_exit 0 --today 2024-09-05 morning school/inbox/registers.csv school/inbox
 expect_text '2024-09-05 am  2A  not handed in'
 expect_text 'Rosa Diaz (H1)  555-0101  Ana Diaz (101), Ben Diaz (301)'
 
+expect_exit 0 --today 2024-09-05 called H1 unanswered
+expect_text 'H1: unanswered on 2024-09-05'
+
 expect_exit 0 --today 2024-09-05 print
 expect_text 'Tuesday, September 3, 2024 (all day)'
 expect_exit 0 --today 2024-09-05 sent H1-1
